@@ -1,0 +1,108 @@
+// The cat, who goes where she's sent, lies down when she gets there, and warms in the sun.
+import ./room { Spot }
+import ./sun { Time, tick_seconds }
+
+pub const full_heat = 1200
+pub type Heat = Int where 0 <= it <= full_heat
+
+// Basking warms her fully in under seven seconds, and the shade takes it all back in twenty.
+const basking_gain = 3
+const shade_loss = 1
+
+// The ticks that she takes to lie down.
+const settling_ticks = 18
+
+// Speeds are in lengths a second.
+pub table Pace | speed: F64 {
+  stroll       | 125.0
+  run          | 400.0
+}
+
+pub type Posture = strolling | running | settling | napping
+
+pub data Errand { to: Spot, pace: Pace }
+
+pub type Cat {
+  pub readonly at: Spot,
+  pub readonly heading: Spot = Spot { x: 1.0, z: 0.0 },
+  pub readonly heat: Heat = 0,
+  pub readonly errand: Errand? = none,
+  pub readonly naps: Int = 0,
+  ticks_still: Int = 0,
+}
+  claim @at.is_indoors()
+
+pub fn Cat.new(at: Spot) -> Cat {
+  claim result.heat == 0
+
+  Cat { at: at.kept_indoors() }
+}
+
+pub fn Cat.posture(self) -> Posture {
+  if @errand is some(errand) {
+    return if errand.pace == :run { :running } else { :strolling }
+  }
+
+  if @ticks_still < settling_ticks { :settling } else { :napping }
+}
+
+// How far she has lain down, from 0 to 1.
+pub fn Cat.repose(self) -> F64 { F64(@ticks_still) / F64(settling_ticks) }
+
+// Her heat, from 0 to 1.
+pub fn Cat.warmth(self) -> F64 { F64(@heat) / F64(full_heat) }
+
+pub fn Cat.send(edit self, to: Spot, pace: Pace) {
+  claim @heat == old @heat
+
+  goal = to.kept_indoors()
+
+  // She doesn't get up to go where she already is.
+  if @errand is none and goal == @at { return }
+  @errand = Errand { to: goal, pace }
+  @ticks_still = 0
+}
+
+pub fn Cat.halt(edit self) {
+  claim @heat == old @heat
+
+  @errand = none
+}
+
+pub fn Cat.advance(edit self, time: Time) {
+  // She gains heat only in sunlight.
+  claim if @heat > old @heat { sun.shines_on(@at, time) }
+
+  // Basking always warms her and the shade always cools her, as far as her heat can go.
+  claim if sun.shines_on(@at, time) and @posture() == :napping {
+    @heat > old @heat or @heat == full_heat
+  }
+
+  claim if not sun.shines_on(@at, time) { @heat < old @heat or @heat == 0 }
+
+  if @errand is some(errand) { @walk(copy errand) } else { @settle() }
+
+  if not sun.shines_on(@at, time) {
+    @heat = max(@heat - shade_loss, 0)
+  } else if @posture() == :napping {
+    @heat = min(@heat + basking_gain, full_heat)
+  }
+}
+
+fn Cat.walk(edit self, errand: Errand) {
+  way = errand.to.minus(@at)
+  stride = errand.pace.speed * tick_seconds
+  if way.length() <= stride {
+    @at = errand.to.kept_indoors()
+    @errand = none
+  } else {
+    @heading = way.with_length(1.0)
+    @at = @at.plus(@heading.times(stride)).kept_indoors()
+  }
+}
+
+fn Cat.settle(edit self) {
+  if @ticks_still >= settling_ticks { return }
+  @ticks_still += 1
+  if @ticks_still == settling_ticks { @naps += 1 }
+}

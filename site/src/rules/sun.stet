@@ -1,0 +1,46 @@
+// The day's clock, and the patch of sunlight that the window throws on the floor.
+import ./room { Spot }
+
+pub const ticks_per_second = 60
+pub const tick_seconds = 1.0 / 60.0
+
+// The day runs from nine in the morning to seven in the evening, and takes five minutes to play.
+const opening_hour = 9
+const ticks_per_minute = 30
+pub const sunset = 18_000
+
+// The ticks since the curtain rose.
+pub type Time = Int where 0 <= it <= sunset
+
+// The patch stays between these depths, and swings from left to right about the window.
+const far_edge = 170.0
+const near_edge = 370.0
+const half_breadth = 135.0
+const greatest_slant = 1.35
+
+// How much of the day has gone, from 0 to 1.
+pub fn progress(time: Time) -> F64 { F64(time) / F64(sunset) }
+
+fn middle_at(time: Time, z: F64) -> F64 { (progress(time) * 2.0 - 1.0) * greatest_slant * z }
+
+pub fn center(time: Time) -> Spot { patch_spot(time, 0.5, 0.5) }
+
+// A place in the patch, by its shares of the way from left to right and from back to front.
+pub fn patch_spot(time: Time, across: F64, forward: F64) -> Spot {
+  z = far_edge + (near_edge - far_edge) * forward
+  Spot { x: middle_at(time, z) + (across * 2.0 - 1.0) * half_breadth, z }
+}
+
+pub fn shines_on(spot: Spot, time: Time) -> Bool {
+  claim if time == sunset { not result }
+
+  is_in_lane = far_edge <= spot.z <= near_edge
+  time < sunset and is_in_lane and (spot.x - middle_at(time, spot.z)).abs() <= half_breadth
+}
+
+pub fn clock_text(time: Time) -> Text {
+  minutes = opening_hour * 60 + time / ticks_per_minute
+  hour = minutes / 60
+  half = if hour < 12 { "am" } else { "pm" }
+  "{(hour - 1) % 12 + 1}:{(minutes % 60).zero_pad(2)} {half}"
+}
