@@ -1,0 +1,31 @@
+// The seven hoops. Each hangs level above a mark on the floor.
+import ./air
+import ./cat { full_heat }
+import ./room { Point, Spot }
+import ./sun { Time }
+
+pub table Hoop | title: Str   | x: F64 | z: F64 | height: Int | seats: Int {
+  chair        | "Chair-Back" | -400.0 | 465.0  | 230         | 80
+  kettle       | "Kettle"     | -480.0 | 70.0   | 370         | 100
+  saucepan     | "Saucepan"   | -275.0 | 60.0   | 460         | 130
+  colander     | "Colander"   | 0.0    | 70.0   | 530         | 150
+  skillet      | "Skillet"    | 275.0  | 60.0   | 440         | 130
+  teacup       | "Teacup"     | 480.0  | 70.0   | 380         | 110
+  high_chair   | "High Chair" | 400.0  | 465.0  | 270         | 100
+}
+
+pub const radius = 44.0
+
+pub fn Hoop.mark(self) -> Spot { Spot { x: @x, z: @z } }
+
+pub fn Hoop.center(self) -> Point { @mark().raised(F64(@height)) }
+
+// Whether a mote that moves between these points in one tick has risen through the hoop.
+pub fn Hoop.is_threaded(self, from: Point, to: Point) -> Bool {
+  from.y < F64(@height) <= to.y and to.below().distance_to(@mark()) < radius
+}
+
+pub proof fn every_hoop_is_in_the_shade_and_in_reach(hoop: Hoop, time: Time) {
+  claim not sun.shines_on(hoop.mark(), time)
+  claim hoop.height < air.column_height(full_heat)
+}

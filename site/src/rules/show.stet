@@ -1,0 +1,63 @@
+// One day's performance. The same seed and the same orders always give the same day.
+import ./cat { Cat, Pace }
+import ./room { Spot }
+import ./sun { Time, sunset }
+import ./troupe { Troupe }
+
+// Everyone gets the same kitchen, so that their times can be compared.
+const house_seed = 1
+const wings = Spot { x: -600.0, z: 330.0 }
+
+pub type Outcome = triumph | nightfall
+
+pub type Show {
+  pub readonly cat: Cat,
+  pub readonly troupe: Troupe,
+  // The time of day stops when the show ends, but the ticks go on, and so does the dust.
+  pub readonly time: Time = 0,
+  pub readonly ticks: Int = 0,
+}
+
+// The cat makes her own entrance, from the wings into the sun.
+pub fn Show.new(seed: Int = house_seed) -> Show {
+  claim result.cat.heat == 0
+
+  var cat = Cat(wings)
+  cat.send(sun.center(0), :stroll)
+  Show { cat, troupe: Troupe(seed) }
+}
+
+pub fn Show.outcome(self) -> Outcome? {
+  if @troupe.acts.all(act => act.is_full()) { return :triumph }
+  if @time == sunset { :nightfall } else { none }
+}
+
+pub fn Show.seconds(self) -> F64 { F64(@ticks) * sun.tick_seconds }
+
+pub fn Show.is_cat_in_sun(self) -> Bool { sun.shines_on(@cat.at, @time) }
+
+pub fn Show.send_cat(edit self, to: Spot, pace: Pace) {
+  claim @cat.heat == old @cat.heat
+
+  @cat.send(to, pace)
+}
+
+pub fn Show.halt_cat(edit self) {
+  claim @cat.heat == old @cat.heat
+
+  @cat.halt()
+}
+
+pub fn Show.advance(edit self) {
+  // The cat gains heat only where the sun is shining now.
+  claim if @cat.heat > old @cat.heat { sun.shines_on(@cat.at, @time) }
+
+  // A result, once reached, stands.
+  claim if old @outcome() is not none { @outcome() == old @outcome() and @time == old @time }
+
+  is_open = @outcome() is none
+  @ticks += 1
+  if is_open { @time += 1 }
+  @cat.advance(@time)
+  @troupe.advance(@cat, @ticks, is_open)
+}

@@ -1,0 +1,52 @@
+import ./hoops { Hoop }
+import ./troupe { Census }
+
+fn pass(edit show: Show, seconds: Int) {
+  for _ in 0..seconds * sun.ticks_per_second { show.advance() }
+}
+
+test "the day opens with all the dust on the floor" {
+  expect Show().troupe.census() == Census { fallen: 1000, aloft: 0, seated: 0 }
+  expect Hoop.all.all(hoop => Show().troupe.act(hoop).hoop == hoop)
+}
+
+test "basking raises a column, but fills no hoop" {
+  var show = Show()
+  pass(edit show, 20)
+  expect show.troupe.census().aloft > 150 and show.troupe.census().seated == 0
+}
+
+test "warmth that's carried under a hoop fills that one alone, and it stays full" {
+  var show = Show()
+  pass(edit show, 9)
+  show.send_cat(Hoop.chair.mark(), :stroll)
+  pass(edit show, 40)
+  expect show.troupe.acts.map(act => act.seated()) == [80, 0, 0, 0, 0, 0, 0]
+  expect show.troupe.census() == Census { fallen: 920, aloft: 0, seated: 80 }
+}
+
+test "a cold nap under a hoop seats nobody" {
+  var show = Show()
+  show.send_cat(Hoop.chair.mark(), each(Pace.stroll, Pace.run))
+  pass(edit show, 15)
+  expect show.troupe.census().seated == 0
+}
+
+test "a stroll brings the troupe along, and a run leaves it behind" {
+  pace = each(Pace.stroll, Pace.run)
+  goal = Spot { x: 250.0, z: 270.0 }
+  var show = Show()
+  pass(edit show, 9)
+  show.send_cat(goal, pace)
+  while show.cat.at != goal { show.advance() }
+  near = show.troupe.loose.count(mote => mote.at.below().distance_to(goal) < 170.0)
+  expect if pace == :stroll { near > 300 } else { near < 100 }
+}
+
+test "night falls after five minutes" {
+  var show = Show()
+  pass(edit show, 299)
+  expect show.outcome() is none
+  pass(edit show, 1)
+  expect show.outcome() == :nightfall
+}

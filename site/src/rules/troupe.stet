@@ -1,0 +1,83 @@
+// The thousand motes. Each is either loose in the kitchen or seated in a hoop.
+import math { tau }
+import random { Rng }
+import ./air { Flair }
+import ./cat { Cat }
+import ./hoops { Hoop }
+import ./mote { Mote }
+import ./room { Spot }
+import ./sun { tick_seconds }
+
+pub const troupe_size = 1000
+
+// Most of the dust starts in drifts, where the broom doesn't go.
+const drifts = [
+  Spot { x: -530.0, z: 300.0 },
+  Spot { x: -370.0, z: 90.0 },
+  Spot { x: -170.0, z: 440.0 },
+  Spot { x: 120.0, z: 90.0 },
+  Spot { x: 190.0, z: 440.0 },
+  Spot { x: 530.0, z: 240.0 },
+]
+
+// A hoop, and the tick at which each of its performers took their seat.
+pub type Act { pub readonly hoop: Hoop, pub readonly arrivals: List<Int> = [] }
+  claim @arrivals.size <= @hoop.seats
+
+pub fn Act.seated(self) -> Int { @arrivals.size }
+
+pub fn Act.is_full(self) -> Bool { @seated() == @hoop.seats }
+
+pub type Troupe { pub readonly loose: List<Mote>, pub readonly acts: List<Act> }
+  // No mote is ever lost, and none is ever made.
+  claim @loose.size + @acts.sum(act => act.seated()) == 1000
+  // The hoops never have more seats than there are motes.
+  claim @acts.sum(act => act.hoop.seats) <= 1000
+
+pub fn Troupe.new(seed: Int) -> Troupe {
+  var rng = random.new(seed), loose = List<Mote>()
+  for _ in 0..troupe_size { loose.push(settled_mote(edit rng)) }
+
+  Troupe { loose, acts: Hoop.all.map(hoop => Act { hoop }) }
+}
+
+fn settled_mote(edit rng: Rng) -> Mote {
+  spot = if rng.chance(0.6) {
+    drifts[rng.below(drifts.size)].plus(Spot.at_angle(rng.float() * tau).times(rng.float() * 80.0))
+  } else {
+    Spot { x: (rng.float() * 2.0 - 1.0) * room.half_width, z: rng.float() * room.depth }
+  }
+
+  Mote(spot, Flair { phase: rng.float(), spread: rng.float(), daring: rng.float() })
+}
+
+pub fn Troupe.act(self, hoop: Hoop) -> read Act { @acts[Int(hoop)] }
+
+pub fn Troupe.hoops_filled(self) -> Int { @acts.count(act => act.is_full()) }
+
+pub data Census { fallen: Int, aloft: Int, seated: Int }
+
+pub fn Troupe.census(self) -> Census {
+  claim result.fallen + result.aloft + result.seated == 1000
+
+  fallen = @loose.count(mote => mote.is_fallen())
+  Census { fallen, aloft: @loose.size - fallen, seated: @acts.sum(act => act.seated()) }
+}
+
+// Moves every loose mote. While `is_open`, one that rises through a hoop takes a seat there.
+pub fn Troupe.advance(edit self, cat: Cat, tick: Int, is_open: Bool) {
+  claim if not is_open { identical(@acts, old @acts) }
+
+  for index in reverse 0..@loose.size {
+    from = copy @loose[index].at
+    @loose[index].drift(cat, F64(tick) * tick_seconds)
+    if not is_open or @loose[index].is_fallen() { continue }
+
+    to = @loose[index].at
+    caught_by = @acts.find_where(act => act.hoop.is_threaded(from, to) and not act.is_full())
+    if caught_by is some(act) {
+      @acts[act].arrivals.push(tick)
+      _ = @loose.swap_remove(index)
+    }
+  }
+}
