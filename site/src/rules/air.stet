@@ -4,7 +4,7 @@ import math { tau }
 import ./cat { Cat, Heat, full_heat }
 import ./room { Point, Spot }
 
-const tallest_column = 680
+const tallest_column = 700
 const fastest_updraft = 300
 pub const column_radius = 46.0
 
@@ -74,7 +74,7 @@ fn fountain(cat: Cat, at: Point, flair: Flair, seconds: F64) -> Spot {
   outward = at.below().minus(cat.at).with_length(1.0)
   around = outward.quarter_turn()
   if is_in_column(cat, at) {
-    spills_at = F64(column_height(cat.heat)) * (0.62 + 0.36 * flair.daring)
+    spills_at = F64(column_height(cat.heat)) * (0.84 + 0.15 * flair.daring)
     if at.y > spills_at { return outward.times(70.0 + 330.0 * flair.spread) }
     return cat.at.plus(ribbon(at.y, flair, seconds)).minus(at.below()).times(7.0)
   }

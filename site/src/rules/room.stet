@@ -3,7 +3,7 @@
 
 pub const half_width = 620.0
 pub const depth = 520.0
-pub const ceiling = 700.0
+pub const ceiling = 760.0
 
 // A place on the floor, or the way from one such place to another.
 pub data Spot { x: F64, z: F64 }

@@ -1,0 +1,47 @@
+import random
+import ./cat { Cat }
+
+fn play_out(edit show: Show) {
+  var understudy = Understudy.basking
+  while show.outcome() is none {
+    understudy.direct(edit show)
+    show.advance()
+  }
+}
+
+// The day has no chance in it, so this one performance settles the matter for every player.
+test "every hoop can be filled before sunset, with half the day to spare" {
+  var show = Show()
+  play_out(edit show)
+  expect show.troupe.acts.map(act => act.seated()) == [80, 100, 130, 150, 130, 110, 100]
+  expect show.outcome() == :triumph and show.time < 9000
+}
+
+test "a minute of mischief doesn't spoil the day" {
+  var show = Show(), rng = random.new(each(0..6))
+  for tick in 0..3600 {
+    if tick % 200 == 0 {
+      spot = Spot { x: F64(rng.between(-620, 620)), z: F64(rng.between(0, 520)) }
+      show.send_cat(spot, if rng.chance(0.7) { :run } else { :stroll })
+    }
+
+    show.advance()
+  }
+
+  play_out(edit show)
+  expect show.outcome() == :triumph
+}
+
+test "at any hour, a stroll from the sun brings enough heat to reach any hoop" {
+  hoop = Hoop.all[each(0..7)]
+  for start in 0..=16_800 by 600 {
+    var cat = Cat(sun.center(start)), time = start
+    while cat.at != hoop.mark() or cat.posture() != :napping {
+      if cat.heat == full_heat { cat.send(hoop.mark(), :stroll) }
+      time += 1
+      cat.advance(time)
+    }
+
+    expect air.column_height(cat.heat) > hoop.height
+  }
+}
