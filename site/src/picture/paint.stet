@@ -1,0 +1,97 @@
+// The poster's inks, and short ways to put them on a canvas.
+import browser
+import math { tau }
+import ./lens { Pixel }
+
+pub type Pen = CanvasRenderingContext2D
+
+pub const ink = "#22060a"
+pub const oxblood = "#4d0c14"
+pub const crimson = "#8f1420"
+pub const scarlet = "#d4202a"
+pub const brass = "#b47c26"
+pub const gold = "#f6c244"
+pub const cream = "#fff1cf"
+pub const copper = "#b85a2b"
+pub const wood = "#5d2714"
+
+// `outline` is in the notation of an SVG path.
+pub fn shape(pen: Pen, color: Str, outline: Str) {
+  pen.fill_style = color
+  pen.fill(Path2D(outline))
+}
+
+pub fn line(pen: Pen, color: Str, width: F64, path: Str) {
+  pen.stroke_style = color
+  pen.line_width = width
+  pen.stroke(Path2D(path))
+}
+
+pub fn box(pen: Pen, color: Str, x: F64, y: F64, width: F64, height: F64, corner: F64 = 0.0) {
+  pen.fill_style = color
+  pen.begin_path()
+  pen.round_rect(x, y, width, height, corner)
+  pen.fill()
+}
+
+pub fn oval(pen: Pen, color: Str, x: F64, y: F64, radius_x: F64, radius_y: F64) {
+  pen.fill_style = color
+  pen.begin_path()
+  pen.ellipse(x, y, radius_x, radius_y, 0, 0, tau)
+  pen.fill()
+}
+
+pub fn disc(pen: Pen, color: Str, x: F64, y: F64, radius: F64) {
+  oval(pen, color, x, y, radius, radius)
+}
+
+// A soft light. `tint` is its red, green and blue, as in "255 200 90".
+pub fn glow(pen: Pen, tint: Str, strength: F64, x: F64, y: F64, radius: F64) {
+  light = pen.create_radial_gradient(x, y, 0, x, y, radius)
+  light.add_color_stop(0, "rgb({tint} / {strength.to_fixed(3)})")
+  light.add_color_stop(1, "rgb({tint} / 0)")
+  pen.fill_style = light
+  pen.fill_rect(x - radius, y - radius, radius * 2.0, radius * 2.0)
+}
+
+// Colors that blend evenly from one height of the picture to another.
+pub fn fade(pen: Pen, from: F64, to: F64, colors: [Text]) -> CanvasGradient {
+  blend = pen.create_linear_gradient(0, from, 0, to)
+  for index, color in colors {
+    blend.add_color_stop(F64(index) / F64(colors.size - 1), color)
+  }
+
+  blend
+}
+
+// Begins a path around these corners, for the caller to fill, stroke or clip to.
+pub fn polygon(pen: Pen, corners: [Pixel]) {
+  pen.begin_path()
+  for corner in corners { pen.line_to(corner.x, corner.y) }
+
+  pen.close_path()
+}
+
+// Whatever `draw` changes about the pen is put back afterward.
+pub fn apart(pen: Pen, draw: fn()) {
+  pen.save()
+  draw()
+  pen.restore()
+}
+
+// Draws with the origin at a pixel, and at that pixel's scale.
+pub fn at(pen: Pen, pixel: Pixel, draw: fn()) {
+  apart(pen, () => {
+    pen.translate(pixel.x, pixel.y)
+    pen.scale(pixel.scale, pixel.scale)
+    draw()
+  })
+}
+
+// Draws light, which adds to what's behind it.
+pub fn shining(pen: Pen, draw: fn()) {
+  apart(pen, () => {
+    pen.global_composite_operation = :lighter
+    draw()
+  })
+}

@@ -1,0 +1,26 @@
+// The whole picture, from back to front.
+import browser
+import ./kitchen
+import ./lens
+import ./paint { Pen }
+
+pub type Scene { pen: Pen, backdrop: HTMLCanvasElement }
+
+// Takes over a canvas, and gives it `rows` rows of pixels.
+pub fn Scene.on(canvas: HTMLCanvasElement, rows: Int) -> Scene? {
+  backdrop = document.create_element("canvas")
+  kitchen.draw(try fitted_pen(backdrop, rows))
+  Scene { pen: try fitted_pen(canvas, rows), backdrop }
+}
+
+fn fitted_pen(canvas: HTMLCanvasElement, rows: Int) -> Pen? {
+  canvas.width = rows * 16 / 9
+  canvas.height = rows
+  pen = try canvas.get_context("2d")
+  pen.scale(F64(canvas.width) / lens.width, F64(rows) / lens.height)
+  pen.line_cap = :round
+  pen.line_join = :round
+  pen
+}
+
+pub fn Scene.draw(self) { @pen.draw_image(@backdrop, 0, 0, lens.width, lens.height) }
