@@ -1,5 +1,6 @@
 // The canvas, and the loop that paints it.
 import browser
+import ./game
 import ./picture/scene { Scene }
 
 // More rows than this cost frames and add little.
@@ -14,7 +15,7 @@ fn paint_frames(canvas: HTMLCanvasElement) {
     rows = rows_wanted(canvas)
     scene = Scene.on(canvas, rows) else return
     while rows == rows_wanted(canvas) {
-      scene.draw()
+      scene.draw(game.show)
       _ = await Window.next_frame()
     }
   }

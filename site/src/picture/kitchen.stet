@@ -1,5 +1,6 @@
 // The back of the kitchen. None of it moves, so it's painted once and kept.
 import browser
+import ./curtains
 import ./floor
 import ./lens
 import ./paint { Pen, box, brass, disc, ink, line, oval, oxblood, shape, wood }
@@ -18,6 +19,7 @@ pub fn draw(pen: Pen) {
   portrait_of_a_fish(pen)
   mouse_hole(pen)
   pots.draw(pen)
+  curtains.draw(pen)
 }
 
 // The wallpaper is striped like a big top.

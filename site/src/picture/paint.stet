@@ -56,12 +56,12 @@ pub fn glow(pen: Pen, tint: Str, strength: F64, x: F64, y: F64, radius: F64) {
 
 // Colors that blend evenly from one height of the picture to another.
 pub fn fade(pen: Pen, from: F64, to: F64, colors: [Text]) -> CanvasGradient {
-  blend = pen.create_linear_gradient(0, from, 0, to)
+  gradient = pen.create_linear_gradient(0, from, 0, to)
   for index, color in colors {
-    blend.add_color_stop(F64(index) / F64(colors.size - 1), color)
+    gradient.add_color_stop(F64(index) / F64(colors.size - 1), color)
   }
 
-  blend
+  gradient
 }
 
 // Begins a path around these corners, for the caller to fill, stroke or clip to.
@@ -95,3 +95,11 @@ pub fn shining(pen: Pen, draw: fn()) {
     draw()
   })
 }
+
+// The color that's `share` of the way between two others, each given as red, green and blue.
+pub fn mix(from: (F64, F64, F64), to: (F64, F64, F64), share: F64) -> Text {
+  channels = [blend(from.0, to.0, share), blend(from.1, to.1, share), blend(from.2, to.2, share)]
+  "rgb({channels.map(channel => channel.to_fixed(0)).join(" ")})"
+}
+
+pub fn blend(from: F64, to: F64, share: F64) -> F64 { from + (to - from) * share }

@@ -1,5 +1,7 @@
 // The whole picture, from back to front.
 import browser
+import ../rules/show { Show }
+import ./daylight
 import ./kitchen
 import ./lens
 import ./paint { Pen }
@@ -23,4 +25,7 @@ fn fitted_pen(canvas: HTMLCanvasElement, rows: Int) -> Pen? {
   pen
 }
 
-pub fn Scene.draw(self) { @pen.draw_image(@backdrop, 0, 0, lens.width, lens.height) }
+pub fn Scene.draw(self, show: Show) {
+  @pen.draw_image(@backdrop, 0, 0, lens.width, lens.height)
+  daylight.draw(@pen, show.time)
+}

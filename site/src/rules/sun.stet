@@ -38,8 +38,10 @@ pub fn shines_on(spot: Spot, time: Time) -> Bool {
   time < sunset and is_in_lane and (spot.x - middle_at(time, spot.z)).abs() <= half_breadth
 }
 
+pub fn minute_of_day(time: Time) -> Int { opening_hour * 60 + time / ticks_per_minute }
+
 pub fn clock_text(time: Time) -> Text {
-  minutes = opening_hour * 60 + time / ticks_per_minute
+  minutes = minute_of_day(time)
   hour = minutes / 60
   half = if hour < 12 { "am" } else { "pm" }
   "{(hour - 1) % 12 + 1}:{(minutes % 60).zero_pad(2)} {half}"

@@ -1,0 +1,35 @@
+// The scarlet drapes that make the kitchen a stage.
+import browser
+import ./lens
+import ./paint { Pen, crimson, disc, gold, line, scarlet, shape }
+
+const drape = "M0 0H150C146 200 110 380 34 470C54 600 58 760 50 900H0z"
+const folds = "M112 0C110 200 84 370 26 466M72 0C72 200 58 360 16 464M32 0C34 200 28 350 6 460"
+const lower_folds = "M22 486C36 620 36 760 32 900M8 486C14 620 14 760 10 900"
+
+pub fn draw(pen: Pen) {
+  side(pen)
+  paint.apart(pen, () => {
+    pen.translate(lens.width, 0)
+    pen.scale(-1, 1)
+    side(pen)
+  })
+
+  for scallop in 0..20 {
+    left = F64(scallop) * 80.0
+    hem = "M{left} 12q40 34 80 0"
+    shape(pen, if scallop % 2 == 0 { scarlet } else { crimson }, "{hem}V0H{left}z")
+    line(pen, gold, 3, hem)
+    disc(pen, gold, left, 20, 4)
+  }
+}
+
+fn side(pen: Pen) {
+  line(pen, "rgb(20 2 6 / 0.3)", 30, drape)
+  pen.fill_style = paint.fade(pen, 0, lens.height, [crimson, scarlet, "#a81824", "#5a0d17"])
+  pen.fill(Path2D(drape))
+  line(pen, "rgb(60 4 12 / 0.4)", 11, folds)
+  line(pen, "rgb(60 4 12 / 0.4)", 6, lower_folds)
+  line(pen, gold, 4, "M150 0C146 200 110 380 34 470C54 600 58 760 50 900")
+  line(pen, gold, 9, "M0 480q22 4 38-10")
+}

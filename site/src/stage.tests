@@ -1,0 +1,25 @@
+import test_tabs { BrowserTab, open_tab, wait }
+import ./helpers { color_at }
+
+with test_tabs
+
+fn is_sunlit(tab: BrowserTab, x: F64) -> Bool { color_at(tab, x, 770.0).r > 180 }
+
+test "the kitchen is papered in scarlet" {
+  wall = color_at(open_tab("/"), 600.0, 390.0)
+  expect wall.r > 80 and wall.g < 40
+}
+
+test "the patch of sun crosses the floor from left to right, and goes at sunset" {
+  set_time_limit(3m)
+  tab = open_tab("/")
+  tab.set_frame_rate(2)
+  wait(1s)
+  expect [300.0, 800.0, 1300.0].map(x => is_sunlit(tab, x)) == [true, false, false]
+  wait(149s)
+  expect [300.0, 800.0, 1300.0].map(x => is_sunlit(tab, x)) == [false, true, false]
+  wait(145s)
+  expect [300.0, 800.0, 1300.0].map(x => is_sunlit(tab, x)) == [false, false, true]
+  wait(10s)
+  expect not is_sunlit(tab, 1300.0)
+}
