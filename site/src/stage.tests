@@ -23,3 +23,15 @@ test "the patch of sun crosses the floor from left to right, and goes at sunset"
   wait(10s)
   expect not is_sunlit(tab, 1300.0)
 }
+
+test "the cat lies down in the sun, and her fur turns from ash to marmalade" {
+  tab = open_tab("/")
+  tab.set_frame_rate(4)
+  wait(2500ms)
+
+  // This place is on her rump, clear of the motes in the column.
+  expect color_at(tab, 378.0, 712.0).b > 120
+  wait(8s)
+  fur = color_at(tab, 378.0, 712.0)
+  expect (fur.r, fur.g, fur.b) == (255, 138, 30)
+}

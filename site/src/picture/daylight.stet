@@ -57,11 +57,7 @@ fn patch_pixel(time: Time, across: F64, forward: F64) -> Pixel {
 fn patch(pen: Pen, time: Time) {
   corners = [(0.0, 0.0), (1.0, 0.0), (1.0, 1.0), (0.0, 1.0)]
   paint.polygon(pen, corners.map(((across, forward)) => patch_pixel(time, across, forward)))
-  pen.stroke_style = "rgb(255 160 60 / 0.1)"
-  for halo in [26, 14, 6] {
-    pen.line_width = halo
-    pen.stroke()
-  }
+  for halo in [26.0, 14.0, 6.0] { paint.stroke(pen, "rgb(255 160 60 / 0.1)", halo) }
 
   paint.apart(pen, () => {
     pen.clip()

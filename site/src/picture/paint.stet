@@ -27,6 +27,21 @@ pub fn line(pen: Pen, color: Str, width: F64, path: Str) {
   pen.stroke(Path2D(path))
 }
 
+// Strokes the path that has been traced so far.
+pub fn stroke(pen: Pen, color: Str, width: F64) {
+  pen.stroke_style = color
+  pen.line_width = width
+  pen.stroke()
+}
+
+// Fills all that `trace` adds to the path at once, which is far quicker than filling each part.
+pub fn traced(pen: Pen, color: Str, trace: fn()) {
+  pen.begin_path()
+  trace()
+  pen.fill_style = color
+  pen.fill()
+}
+
 pub fn box(pen: Pen, color: Str, x: F64, y: F64, width: F64, height: F64, corner: F64 = 0.0) {
   pen.fill_style = color
   pen.begin_path()

@@ -2,9 +2,11 @@
 import browser
 import ../rules/show { Show }
 import ./daylight
+import ./dust
 import ./kitchen
 import ./lens
 import ./paint { Pen }
+import ./star
 
 pub type Scene { pen: Pen, backdrop: HTMLCanvasElement }
 
@@ -28,4 +30,8 @@ fn fitted_pen(canvas: HTMLCanvasElement, rows: Int) -> Pen? {
 pub fn Scene.draw(self, show: Show) {
   @pen.draw_image(@backdrop, 0, 0, lens.width, lens.height)
   daylight.draw(@pen, show.time)
+  dust.draw_fallen(@pen, show.troupe.loose)
+  dust.draw_updraft(@pen, show.cat, show.seconds())
+  star.draw(@pen, show.cat, show.seconds())
+  dust.draw_aloft(@pen, show.troupe.loose, show.seconds())
 }

@@ -1,0 +1,87 @@
+// The loose motes, and the column of warm air that lifts them.
+import browser
+import math { tau }
+import ../rules/air
+import ../rules/cat { Cat }
+import ../rules/mote { Mote }
+import ./lens { Pixel }
+import ./paint { Pen }
+
+// A mote in the air leaves a faint streak, which lasts for this many seconds.
+const streak_seconds = 0.07
+
+pub fn draw_fallen(pen: Pen, motes: [Mote]) {
+  paint.traced(pen, "#e2bd8a", () => {
+    for mote in motes {
+      if mote.is_fallen() { trace_mote(pen, mote) }
+    }
+  })
+}
+
+pub fn draw_aloft(pen: Pen, motes: [Mote], seconds: F64) {
+  aloft = motes.filter(mote => not mote.is_fallen())
+  pen.begin_path()
+  for mote in aloft {
+    trace_line(
+      pen,
+      lens.project(mote.at.plus(mote.velocity.times(-streak_seconds))),
+      lens.project(mote.at),
+    )
+  }
+
+  paint.shining(pen, () => paint.stroke(pen, "rgb(255 150 40 / 0.2)", 4))
+  paint.traced(pen, "#ffe49a", () => {
+    for mote in aloft { trace_mote(pen, mote) }
+  })
+
+  paint.traced(pen, "white", () => {
+    for mote in aloft {
+      trace_glint(pen, lens.project(mote.at), seconds * 0.5 + mote.flair.phase * 9.0)
+    }
+  })
+}
+
+fn trace_mote(pen: Pen, mote: Mote) {
+  trace_dot(pen, lens.project(mote.at), 1.2 + mote.flair.spread)
+}
+
+pub fn trace_line(pen: Pen, from: Pixel, to: Pixel) {
+  pen.move_to(from.x, from.y)
+  pen.line_to(to.x, to.y)
+}
+
+pub fn trace_dot(pen: Pen, at: Pixel, radius: F64) {
+  pen.move_to(at.x + radius * at.scale, at.y)
+  pen.arc(at.x, at.y, radius * at.scale, 0, tau)
+}
+
+// A four-pointed star, which swells and fades once for each whole number that `cycle` passes.
+pub fn trace_glint(pen: Pen, at: Pixel, cycle: F64) {
+  size = 90.0 * ((cycle * tau).cos() - 0.9)
+  if size <= 0.0 { return }
+  pen.move_to(at.x, at.y - size)
+  for (x, y) in [(size, 0.0), (0.0, size), (-size, 0.0), (0.0, -size)] {
+    pen.quadratic_curve_to(at.x, at.y, at.x + x, at.y + y)
+  }
+}
+
+// Wisps rise just as far as the updraft does, so a player can see which hoops it would reach.
+pub fn draw_updraft(pen: Pen, cat: Cat, seconds: F64) {
+  if cat.heat == 0 { return }
+  foot = lens.on_floor(cat.at)
+  top = lens.project(cat.at.raised(F64(air.column_height(cat.heat))))
+  pen.begin_path()
+  for wisp in 0..5 {
+    for step in 0..=24 {
+      y = paint.blend(foot.y, top.y, F64(step) / 24.0)
+      waver = 7.0 * (y / 34.0 + seconds * 5.0 + F64(wisp) * 1.9).sin()
+      x = foot.x + (F64(wisp - 2) * 15.0 + waver) * foot.scale
+      if step == 0 { pen.move_to(x, y) } else { pen.line_to(x, y) }
+    }
+  }
+
+  paint.shining(pen, () => {
+    paint.stroke(pen, "rgb(255 130 40 / 0.06)", 22)
+    paint.stroke(pen, "rgb(255 160 60 / 0.09)", 3)
+  })
+}
