@@ -1,11 +1,13 @@
 // The whole picture, from back to front.
 import browser
 import ../rules/show { Show }
+import ./chandelier
 import ./daylight
 import ./dust
 import ./kitchen
 import ./lens
 import ./paint { Pen }
+import ./rigging
 import ./star
 
 pub type Scene { pen: Pen, backdrop: HTMLCanvasElement }
@@ -30,8 +32,20 @@ fn fitted_pen(canvas: HTMLCanvasElement, rows: Int) -> Pen? {
 pub fn Scene.draw(self, show: Show) {
   @pen.draw_image(@backdrop, 0, 0, lens.width, lens.height)
   daylight.draw(@pen, show.time)
+  for act in show.troupe.acts { rigging.draw_mark(@pen, act) }
+
   dust.draw_fallen(@pen, show.troupe.loose)
   dust.draw_updraft(@pen, show.cat, show.seconds())
+  is_cat_in_front = show.cat.at.z >= rigging.chairs_z
+  if is_cat_in_front { rigging.draw_chairs(@pen) }
   star.draw(@pen, show.cat, show.seconds())
+  if not is_cat_in_front { rigging.draw_chairs(@pen) }
+
+  for act in show.troupe.acts {
+    chandelier.draw_light(@pen, act, show.ticks)
+    rigging.draw_hoop(@pen, act)
+    chandelier.draw_performers(@pen, act, show.ticks)
+  }
+
   dust.draw_aloft(@pen, show.troupe.loose, show.seconds())
 }

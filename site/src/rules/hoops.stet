@@ -5,16 +5,18 @@ import ./room { Point, Spot }
 import ./sun { Time }
 
 pub table Hoop | title: Str   | x: F64 | z: F64 | height: Int | seats: Int {
-  chair        | "Chair-Back" | -400.0 | 465.0  | 230         | 80
-  kettle       | "Kettle"     | -480.0 | 70.0   | 370         | 100
-  saucepan     | "Saucepan"   | -275.0 | 60.0   | 460         | 130
+  chair        | "Chair-Back" | -490.0 | 470.0  | 230         | 80
+  kettle       | "Kettle"     | -430.0 | 70.0   | 370         | 100
+  saucepan     | "Saucepan"   | -240.0 | 60.0   | 460         | 130
   colander     | "Colander"   | 0.0    | 70.0   | 520         | 150
-  skillet      | "Skillet"    | 275.0  | 60.0   | 440         | 130
-  teacup       | "Teacup"     | 480.0  | 70.0   | 380         | 110
-  high_chair   | "High Chair" | 400.0  | 465.0  | 270         | 100
+  skillet      | "Skillet"    | 240.0  | 60.0   | 440         | 130
+  teacup       | "Teacup"     | 430.0  | 70.0   | 380         | 110
+  high_chair   | "High Chair" | 490.0  | 470.0  | 270         | 100
 }
 
 pub const radius = 44.0
+
+pub fn Hoop.number(self) -> Int { Int(self) + 1 }
 
 pub fn Hoop.mark(self) -> Spot { Spot { x: @x, z: @z } }
 
