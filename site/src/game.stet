@@ -1,4 +1,6 @@
 // The show that's on, and the clock that drives it.
+import ./rules/cat { Pace }
+import ./rules/room { Spot }
 import ./rules/show { Show }
 import ./rules/sun
 
@@ -7,7 +9,34 @@ const tick_ms = 1000.0 * sun.tick_seconds
 // After a longer gap between frames, the day slows down rather than jumping ahead.
 const longest_frame_ms = 500.0
 
+// A cat who's being steered is sent this far ahead of herself on every tick.
+const steering_lead = 110.0
+
+data Steering { way: Spot, pace: Pace }
+
 pub var show = Show()
+var steering: Steering? = none
+
+pub fn send_cat(to: Spot, pace: Pace) {
+  @steering = none
+  @show.send_cat(to, pace)
+}
+
+pub fn steer(way: Spot, pace: Pace) {
+  @steering = Steering { way: way.with_length(steering_lead), pace }
+}
+
+pub fn stop_steering() {
+  if @steering.take() is not none { @show.halt_cat() }
+}
+
+fn tick() {
+  if @steering is some(steering) {
+    @show.send_cat(@show.cat.at.plus(steering.way), steering.pace)
+  }
+
+  @show.advance()
+}
 
 task keep_time {
   var last_frame = await Window.next_frame(), owed_ms = 0.0
@@ -18,7 +47,7 @@ task keep_time {
 
     // Rounding to the nearest tick gives a 60 Hz screen one each frame, however its times jitter.
     while owed_ms > tick_ms / 2.0 {
-      @show.advance()
+      tick()
       owed_ms -= tick_ms
     }
   }

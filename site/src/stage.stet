@@ -1,13 +1,40 @@
 // The canvas, and the loop that paints it.
 import browser
+import ./controls
 import ./game
+import ./picture/lens
 import ./picture/scene { Scene }
+import ./rules/hoops
+import ./rules/show { Show }
 
 // More rows than this cost frames and add little.
 const most_rows = 1260
 
 pub view Stage() {
-  <canvas role="img" aria-label="A kitchen" on.mount={await paint_frames(element)}></canvas>
+  live cat_across = lens.on_floor(game.show.cat.at).x / lens.width
+
+  <canvas
+    role="img"
+    aria-label={describe(game.show)}
+    style.--cat-across={@cat_across.round_to(4)}
+    on.mount={await paint_frames(element)}
+    on.pointerdown={controls.press(event)}
+    on.pointermove={controls.drag(event)}
+    on.pointerup={controls.lift(event)}
+    on.pointercancel={controls.lift(event)}
+  ></canvas>
+}
+
+fn describe(show: Show) -> Text {
+  place = if hoops.above(show.cat.at) is some(hoop) {
+    "under the {hoop.title} hoop"
+  } else if show.is_cat_in_sun() {
+    "in the sun"
+  } else {
+    "in the shade"
+  }
+
+  "The cat is {show.cat.posture().name} {place}."
 }
 
 fn paint_frames(canvas: HTMLCanvasElement) {

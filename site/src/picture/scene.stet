@@ -1,6 +1,7 @@
 // The whole picture, from back to front.
 import browser
 import ../rules/show { Show }
+import ./aim
 import ./chandelier
 import ./daylight
 import ./dust
@@ -35,6 +36,7 @@ pub fn Scene.draw(self, show: Show) {
   for act in show.troupe.acts { rigging.draw_mark(@pen, act) }
 
   dust.draw_fallen(@pen, show.troupe.loose)
+  if show.cat.errand is some(errand) { aim.draw(@pen, errand) }
   dust.draw_updraft(@pen, show.cat, show.seconds())
   is_cat_in_front = show.cat.at.z >= rigging.chairs_z
   if is_cat_in_front { rigging.draw_chairs(@pen) }

@@ -22,6 +22,11 @@ pub fn Hoop.mark(self) -> Spot { Spot { x: @x, z: @z } }
 
 pub fn Hoop.center(self) -> Point { @mark().raised(F64(@height)) }
 
+// The hoop that hangs over this place, if one does.
+pub fn above(spot: Spot) -> Hoop? {
+  Hoop.all.first_where(hoop => hoop.mark().distance_to(spot) < radius)
+}
+
 // Whether a mote that moves between these points in one tick has risen through the hoop.
 pub fn Hoop.is_threaded(self, from: Point, to: Point) -> Bool {
   from.y < F64(@height) <= to.y and to.below().distance_to(@mark()) < radius

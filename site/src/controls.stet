@@ -1,0 +1,90 @@
+// Turns the pointer and the held keys into orders for the cat.
+import ./game
+import ./picture/aim
+import ./picture/lens { Pixel }
+import ./rules/cat { Pace }
+import ./rules/room { Spot }
+
+// A second press this soon after the first, and this close to it, is a call to run.
+const double_press_ms = 350.0
+const double_press_pixels = 40.0
+
+// The keys go by their places, so that WASD is the same shape on every keyboard.
+table direction_of(code: Str) -> Spot? {
+  "ArrowLeft" or "KeyA"  => Spot { x: -1.0, z: 0.0 }
+  "ArrowRight" or "KeyD" => Spot { x: 1.0, z: 0.0 }
+  "ArrowUp" or "KeyW"    => Spot { x: 0.0, z: -1.0 }
+  "ArrowDown" or "KeyS"  => Spot { x: 0.0, z: 1.0 }
+  else                   => none
+}
+
+data Lead { pointer: Int, pace: Pace }
+
+var lead: Lead? = none
+var last_press: PointerEvent? = none
+var held_keys = Map<Text, Spot>()
+
+pub fn press(event: PointerEvent) {
+  if event.button != 0 { return }
+  @lead = Lead { pointer: event.id, pace: pace_for(event.shift or is_second_press(event)) }
+  @last_press = event
+  drag(event)
+}
+
+fn is_second_press(event: PointerEvent) -> Bool {
+  first = @last_press else return false
+  gap = (event.client_x - first.client_x).hypot(event.client_y - first.client_y)
+  event.time_stamp - first.time_stamp < double_press_ms and gap < double_press_pixels
+}
+
+pub fn drag(event: PointerEvent) {
+  held = @lead else return
+  if held.pointer != event.id { return }
+  pixel = Pixel { x: event.x * lens.width / event.width, y: event.y * lens.height / event.height }
+  game.send_cat(aim.spot_for(pixel), held.pace)
+}
+
+pub fn lift(event: PointerEvent) {
+  if @lead?.pointer == event.id { @lead = none }
+}
+
+pub fn key_down(event: KeyEvent) {
+  // The browser keeps its own shortcuts, and a Mac doesn't report a key that's let go under ⌘.
+  if event.ctrl or event.alt or event.meta { return let_go() }
+  if direction_of(event.code) is some(direction) {
+    event.prevent_default()
+    @held_keys[event.code] = direction
+  }
+
+  steer(event)
+}
+
+pub fn key_up(event: KeyEvent) {
+  _ = @held_keys.swap_remove(event.code)
+  steer(event)
+}
+
+fn steer(event: KeyEvent) {
+  var way = Spot { x: 0.0, z: 0.0 }
+  for _, direction in @held_keys { way = way.plus(direction) }
+
+  if way.length() > 0.0 { game.steer(way, pace_for(event.shift)) } else { game.stop_steering() }
+}
+
+pub fn pace_for(is_hurried: Bool) -> Pace {
+  if is_hurried { :run } else { :stroll }
+}
+
+fn let_go() {
+  @lead = none
+  @held_keys.clear()
+  game.stop_steering()
+}
+
+// A key that's let go in another window is never reported.
+task let_go_on_leaving {
+  loop {
+    await Window.wait_for(["blur"])
+    let_go()
+  }
+}

@@ -1,0 +1,76 @@
+import test_tabs { css, wait }
+import ./helpers { click_at, open_basking, point_at, scene }
+
+with test_tabs
+
+test "a click on a hoop sends the cat strolling to nap beneath it" {
+  tab = open_basking()
+  click_at(tab, 578.0, 213.0)
+  expect scene(tab) == "The cat is strolling in the sun."
+  wait(3s)
+  expect scene(tab) == "The cat is napping under the Saucepan hoop."
+}
+
+test "two quick clicks in one place make her run, but not two slow ones or two apart" {
+  tab = open_basking()
+  click_at(tab, 1000.0, 800.0)
+  click_at(tab, 1200.0, 640.0)
+  expect scene(tab) == "The cat is strolling in the sun."
+  wait(500ms)
+  click_at(tab, 1200.0, 640.0)
+  expect scene(tab) == "The cat is strolling in the sun."
+  click_at(tab, 1200.0, 640.0)
+  expect scene(tab) == "The cat is running in the sun."
+  wait(3s)
+  expect scene(tab) == "The cat is napping under the Teacup hoop."
+}
+
+test "she follows the pointer only while it's held down" {
+  tab = open_basking()
+  point_at(tab, 900.0, 800.0)
+  tab.pointer_down()
+  point_at(tab, 400.0, 640.0)
+  tab.pointer_up()
+  point_at(tab, 900.0, 800.0)
+  wait(3s)
+  expect scene(tab) == "The cat is napping under the Kettle hoop."
+}
+
+test "a touch that's interrupted leaves her to finish her walk" {
+  tab = open_basking()
+  tab.finger_down(css("canvas"), 560.0, 540.0)
+  tab.cancel_touch()
+  point_at(tab, 400.0, 640.0)
+  wait(5s)
+  expect scene(tab) == "The cat is napping in the shade."
+}
+
+test "she walks while an arrow is held, runs with Shift, and lies down when it's let go" {
+  tab = open_basking()
+  tab.key_down("right")
+  wait(2s)
+  expect scene(tab) == "The cat is strolling in the shade."
+  tab.key_down("shift")
+  wait(500ms)
+  expect scene(tab) == "The cat is running in the shade."
+  tab.key_up("shift")
+  wait(500ms)
+  expect scene(tab) == "The cat is strolling in the shade."
+  tab.key_up("right")
+  wait(750ms)
+  expect scene(tab) == "The cat is napping in the shade."
+}
+
+test "opposite keys cancel out, and other keys don't interrupt a walk" {
+  tab = open_basking()
+  tab.key_down("a")
+  tab.key_down("right")
+  wait(2s)
+  tab.key_up("a")
+  tab.key_up("right")
+  expect scene(tab) == "The cat is napping in the sun."
+  click_at(tab, 400.0, 640.0)
+  tab.press("x")
+  wait(3s)
+  expect scene(tab) == "The cat is napping under the Kettle hoop."
+}
