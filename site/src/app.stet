@@ -1,8 +1,16 @@
+import ./commands
 import ./controls
+import ./programme { Programme }
 import ./stage { Stage }
 
+fn key_down(event: KeyEvent) {
+  controls.key_down(event)
+  commands.key_down(event)
+}
+
 view Page() {
-  <main class="circus dark" on.keydown={controls.key_down(event)} on.keyup={controls.key_up(event)}>
+  <main class="circus dark" on.keydown={key_down(event)} on.keyup={controls.key_up(event)}>
     <div class="proscenium"><Stage/></div>
+    <Programme/>
   </main>
 }

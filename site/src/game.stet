@@ -22,6 +22,8 @@ pub fn send_cat(to: Spot, pace: Pace) {
   @show.send_cat(to, pace)
 }
 
+pub fn send_cat_to_sun(pace: Pace) { send_cat(sun.center(@show.time), pace) }
+
 pub fn steer(way: Spot, pace: Pace) {
   @steering = Steering { way: way.with_length(steering_lead), pace }
 }

@@ -1,7 +1,7 @@
 // The air that the cat stirs. Nothing here is stored: it's worked out from the cat whenever it's
 // needed, so it can't fall out of step with her heat. Speeds are in lengths a second.
 import math { tau }
-import ./cat { Cat, Heat, full_heat }
+import ./cat { Cat, Heat, Pace, full_heat }
 import ./room { Point, Spot }
 
 const tallest_column = 700
@@ -56,9 +56,13 @@ pub fn wind(cat: Cat, at: Point, flair: Flair, seconds: F64) -> Point {
   breeze.raised(F64(if is_in_column(cat, at) { speed } else { -speed / 3 }))
 }
 
+// Nothing is thrown forward as fast as the cat runs, or she could herd motes on her bow wave.
 fn gust(cat: Cat, at: Spot, flair: Flair) -> Spot {
   away = at.minus(cat.at).with_length(1.0)
-  away.plus(Spot.at_angle(flair.phase * tau).times(0.8)).times(350.0 + 600.0 * flair.daring)
+  thrown =
+    away.plus(Spot.at_angle(flair.phase * tau).times(0.8)).times(350.0 + 600.0 * flair.daring)
+  excess = max(thrown.along(cat.heading) - Pace.run.speed / 2.0, 0.0)
+  thrown.minus(cat.heading.times(excess))
 }
 
 // Each mote makes for its own place in a procession that snakes along behind the cat.

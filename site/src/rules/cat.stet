@@ -52,6 +52,8 @@ pub fn Cat.repose(self) -> F64 { F64(@ticks_still) / F64(settling_ticks) }
 // Her heat, from 0 to 1.
 pub fn Cat.warmth(self) -> F64 { F64(@heat) / F64(full_heat) }
 
+pub fn Cat.warmth_percent(self) -> Int { @heat * 100 / full_heat }
+
 pub fn Cat.send(edit self, to: Spot, pace: Pace) {
   claim @heat == old @heat
 

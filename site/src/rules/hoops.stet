@@ -1,15 +1,15 @@
 // The seven hoops. Each hangs level above a mark on the floor.
 import ./air
-import ./cat { full_heat }
+import ./cat { Cat, full_heat }
 import ./room { Point, Spot }
 import ./sun { Time }
 
 pub table Hoop | title: Str   | x: F64 | z: F64 | height: Int | seats: Int {
   chair        | "Chair-Back" | -490.0 | 470.0  | 230         | 80
   kettle       | "Kettle"     | -430.0 | 70.0   | 370         | 100
-  saucepan     | "Saucepan"   | -240.0 | 60.0   | 460         | 130
-  colander     | "Colander"   | 0.0    | 70.0   | 520         | 150
-  skillet      | "Skillet"    | 240.0  | 60.0   | 440         | 130
+  saucepan     | "Saucepan"   | -240.0 | 60.0   | 440         | 130
+  colander     | "Colander"   | 0.0    | 70.0   | 485         | 150
+  skillet      | "Skillet"    | 240.0  | 60.0   | 420         | 130
   teacup       | "Teacup"     | 430.0  | 70.0   | 380         | 110
   high_chair   | "High Chair" | 490.0  | 470.0  | 270         | 100
 }
@@ -22,6 +22,16 @@ pub fn Hoop.mark(self) -> Spot { Spot { x: @x, z: @z } }
 
 pub fn Hoop.center(self) -> Point { @mark().raised(F64(@height)) }
 
+// The least percentage of the cat's full heat whose column rises past the hoop.
+pub fn Hoop.warmth_needed(self) -> Int { @height * 100 / air.column_height(full_heat) + 1 }
+
+pub fn Hoop.is_in_reach_of(self, cat: Cat) -> Bool {
+  claim if result { air.column_height(cat.heat) > @height }
+  claim if cat.heat == full_heat { result }
+
+  cat.warmth_percent() >= @warmth_needed()
+}
+
 // The hoop that hangs over this place, if one does.
 pub fn above(spot: Spot) -> Hoop? {
   Hoop.all.first_where(hoop => hoop.mark().distance_to(spot) < radius)
@@ -32,7 +42,6 @@ pub fn Hoop.is_threaded(self, from: Point, to: Point) -> Bool {
   from.y < F64(@height) <= to.y and to.below().distance_to(@mark()) < radius
 }
 
-pub proof fn every_hoop_is_in_the_shade_and_in_reach(hoop: Hoop, time: Time) {
+pub proof fn every_hoop_is_in_the_shade(hoop: Hoop, time: Time) {
   claim not sun.shines_on(hoop.mark(), time)
-  claim hoop.height < air.column_height(full_heat)
 }

@@ -50,6 +50,13 @@ test "a running cat throws a mote out of her way" (traits: Traits) {
   expect mote.at.below().distance_to(sunny) > 50.0 and mote.at.x < 30.0
 }
 
+test "a running cat can't push a mote along ahead of her" (traits: Traits) {
+  var cat = Cat(Spot { x: -600.0, z: 270.0 }), mote = mote_at(-550.0, traits)
+  cat.send(Spot { x: 600.0, z: 270.0 }, :run)
+  _ = fly(edit mote, edit cat, 240)
+  expect cat.at.x - mote.at.x > 400.0
+}
+
 test "a cold cat can't raise a mote above her hat" (traits: Traits, pace: cat.Pace) {
   var cold = Cat(sunny), mote = mote_at(each(-180.0, 20.0, 300.0), traits)
   cold.send(Spot { x: 600.0, z: 270.0 }, pace)

@@ -21,6 +21,8 @@ pub fn Spot.times(self, factor: F64) -> Spot { Spot { x: @x * factor, z: @z * fa
 
 pub fn Spot.quarter_turn(self) -> Spot { Spot { x: -@z, z: @x } }
 
+pub fn Spot.along(self, direction: Spot) -> F64 { @x * direction.x + @z * direction.z }
+
 pub fn Spot.length(self) -> F64 { (@x * @x + @z * @z).sqrt() }
 
 pub fn Spot.distance_to(self, other: Spot) -> F64 { @minus(other).length() }

@@ -11,9 +11,12 @@ import ./sun
 const reaction_ticks = sun.ticks_per_second
 
 const sweep_radius = 170.0
+const worthwhile_haul = 30
 
-// A detour has to gain one mote for each of these lengths.
-const detour_per_mote = 9.0
+// These are its rules of thumb: how far she strolls for a percent of her heat, and how many percent
+// go while the motes climb.
+const stroll_per_percent = 25.0
+const percent_to_perform = 16
 
 pub type Understudy = basking | sweeping(Hoop) | performing(Hoop)
 
@@ -41,26 +44,35 @@ fn Understudy.go_perform(edit self, edit show: Show, hoop: Hoop) {
   self = :performing(hoop)
 }
 
-// Makes for the nearest hoop that has seats left, by way of some dust if that's worth the walk.
+// Takes the hoops from left to right, as the sun does, but skips any that are too far for now. It
+// goes by way of some dust if that's worth the walk.
 fn Understudy.set_out(edit self, edit show: Show) {
   open = Hoop.all.filter(hoop => not show.troupe.act(hoop).is_full())
-  nearest = open.min_by(hoop => hoop.mark().distance_to(show.cat.at)) else return
-  stop = best_detour(show, nearest.mark()) else return @go_perform(edit show, nearest)
+  easiest = open.max_by(hoop => slack(show.cat.at, hoop)) else return
+  next = open.first_where(hoop => slack(show.cat.at, hoop) > 0.0) else easiest
+  stop = best_detour(show, next) else return @go_perform(edit show, next)
   show.send_cat(stop, :stroll)
-  self = :sweeping(nearest)
+  self = :sweeping(next)
 }
 
-fn best_detour(show: Show, goal: Spot) -> Spot? {
-  start = show.cat.at
+// How much farther than the hoop a hot cat could stroll, and still have the warmth to perform.
+fn slack(start: Spot, hoop: Hoop) -> F64 {
+  spare_percent = 100 - hoop.warmth_needed() - percent_to_perform
+  F64(spare_percent) * stroll_per_percent - start.distance_to(hoop.mark())
+}
+
+fn best_detour(show: Show, hoop: Hoop) -> Spot? {
+  (start, goal) = (show.cat.at, hoop.mark())
   strays = show.troupe.loose
     .map(mote => mote.at.below())
     .filter(spot => min(spot.distance_to(start), spot.distance_to(goal)) > sweep_radius)
-  best = try strays.max_by(stop => worth(stop, strays, start, goal))
-  if worth(best, strays, start, goal) > 0.0 { best } else { none }
+  longest_way = start.distance_to(goal) + slack(start, hoop)
+  strays
+    .filter(stop => start.distance_to(stop) + stop.distance_to(goal) < longest_way)
+    .filter(stop => haul(stop, strays) >= worthwhile_haul)
+    .max_by(stop => haul(stop, strays))
 }
 
-fn worth(stop: Spot, strays: [Spot], start: Spot, goal: Spot) -> F64 {
-  gathered = strays.count(stray => stray.distance_to(stop) < sweep_radius)
-  detour = start.distance_to(stop) + stop.distance_to(goal) - start.distance_to(goal)
-  F64(gathered) - detour / detour_per_mote
+fn haul(stop: Spot, strays: [Spot]) -> Int {
+  strays.count(stray => stray.distance_to(stop) < sweep_radius)
 }

@@ -45,3 +45,23 @@ test "at any hour, a stroll from the sun brings enough heat to reach any hoop" {
     expect air.column_height(cat.heat) > hoop.height
   }
 }
+
+// The back of the patch is its nearest part to the high hoops.
+test "a hoop that's left until the last minute and a half can still be filled" {
+  hoop = Hoop.all[each(0..7)]
+  var show = Show()
+  while show.time < sun.sunset - 5400 { show.advance() }
+
+  while not show.troupe.act(hoop).is_full() {
+    if show.cat.heat == full_heat {
+      show.send_cat(hoop.mark(), :stroll)
+    } else if show.cat.errand is none
+        and not show.is_cat_in_sun()
+        and not hoop.is_in_reach_of(show.cat) {
+      show.send_cat(sun.patch_spot(show.time, 0.25, 0.15), :stroll)
+    }
+
+    show.advance()
+    expect show.outcome() is none
+  }
+}

@@ -1,0 +1,68 @@
+// The strip below the stage: the commentary, the tallies, and a ticket for the sun and each hoop.
+import icons { Icon }
+import ./controls
+import ./game
+import ./rules/cat { Pace }
+import ./rules/hoops { Hoop }
+import ./rules/sun
+import ./words/ringmaster
+
+pub view Programme() {
+  live census = game.show.troupe.census()
+
+  <footer>
+    <div class="ringside">
+      <p class="remark" role="status">{ringmaster.remark(game.show)}</p>
+      <p class="census">
+        <b>"{@census.fallen}"</b>" on the floor · "<b>"{@census.aloft}"</b>" aloft · "
+        <b>"{@census.seated}"</b>" in hoops"
+      </p>
+      <p class="clock">
+        <b role="timer">{sun.clock_text(game.show.time)}</b>" · sunset {sun.clock_text(sun.sunset)}"
+      </p>
+    </div>
+    <div class="tickets" role="group" aria-label="Send the cat">
+      <SunTicket/>
+      for hoop in Hoop.all { <HoopTicket hoop={hoop}/> }
+    </div>
+  </footer>
+}
+
+fn pace_of(click: PointerEvent) -> Pace { controls.pace_for(click.shift or click.click_count > 1) }
+
+view SunTicket() {
+  live percent = game.show.cat.warmth_percent()
+
+  <button
+    class="plain ticket sun"
+    style.--filled="{@percent}%"
+    on.click={game.send_cat_to_sun(pace_of(event))}
+  >
+    <span class="stub"><Icon name={icons.sun}/></span>
+    <b>"Bask"</b>
+    <small>"Warmth {@percent}%"</small>
+  </button>
+}
+
+view HoopTicket(hoop: Hoop) {
+  live seated = game.show.troupe.act(hoop).seated()
+  live is_full = @seated == hoop.seats
+
+  <button
+    id="ticket-{hoop.number()}"
+    class="plain ticket"
+    class.full={@is_full}
+    class.in-reach={hoop.is_in_reach_of(game.show.cat)}
+    style.--filled="{@seated * 100 / hoop.seats}%"
+    on.click={game.send_cat(hoop.mark(), pace_of(event))}
+  >
+    <span class="stub">"{hoop.number()}"</span>
+    <b>{hoop.title}</b>
+    <small>
+      "{@seated}/{hoop.seats} "
+      <span>
+        if @is_full { "★ full" } else { "needs {hoop.warmth_needed()}%" }
+      </span>
+    </small>
+  </button>
+}

@@ -1,0 +1,69 @@
+import test_tabs { BrowserTab, css, role, wait }
+import ./helpers { color_at, open_basking, scene }
+
+with test_tabs
+
+fn tallies(tab: BrowserTab) -> List<Int> {
+  tab.texts(css(".census b")).filter_map(text => text.to_int())
+}
+
+fn hoops_in_reach(tab: BrowserTab) -> List<Text> { tab.texts(css(".in-reach b")) }
+
+// A full column is 700 high, so a hoop at 230 needs a third of the cat's heat, and so on.
+test "the tickets give each hoop's seats, and the warmth that reaches it" {
+  tab = open_basking()
+  expect tab.texts(css(".ticket")) == [
+    "Bask Warmth 100%",
+    "1 Chair-Back 0/80 needs 33%",
+    "2 Kettle 0/100 needs 53%",
+    "3 Saucepan 0/130 needs 63%",
+    "4 Colander 0/150 needs 70%",
+    "5 Skillet 0/130 needs 61%",
+    "6 Teacup 0/110 needs 55%",
+    "7 High Chair 0/100 needs 39%",
+  ]
+
+  // Each second is two minutes of the day.
+  expect tab.texts(role(:timer)) == ["9:20 am"]
+  expect tallies(tab).sum() == 1000 and tallies(tab)[1] > 300 and tallies(tab)[2] == 0
+}
+
+test "a ticket sends the cat to fill its hoop, which lights up and keeps its motes" {
+  tab = open_basking()
+  unlit = color_at(tab, 401.0, 278.0)
+  tab.click(css("#ticket-2"))
+  wait(12s)
+  expect tab.texts(css(".full")) == ["2 Kettle 100/100 ★ full"]
+  expect tab.texts(css(".remark")) == ["Bravo! The Kettle is full. Back to the sun!"]
+
+  // She has had eleven and a half seconds of shade, at five percent a second.
+  expect tab.texts(css(".sun small")) == ["Warmth 42%"]
+  expect hoops_in_reach(tab) == ["Chair-Back", "High Chair"]
+  wait(20s)
+  expect tallies(tab) == [900, 0, 100] and hoops_in_reach(tab).is_empty()
+  expect color_at(tab, 401.0, 278.0).g > unlit.g
+}
+
+test "the number keys and B send her too, and Shift or a double click hurries her" {
+  tab = open_basking()
+  tab.press("3")
+  wait(3s)
+  expect scene(tab) == "The cat is napping under the Saucepan hoop."
+  tab.press("shift+b")
+  wait(1500ms)
+  expect scene(tab) == "The cat is napping in the sun."
+  tab.double_click(css("#ticket-7"))
+  wait(3s)
+  expect scene(tab) == "The cat is napping under the High Chair hoop."
+  tab.click(css(".sun"))
+  wait(8s)
+  expect scene(tab) == "The cat is napping in the sun."
+}
+
+test "the programme fits small screens" {
+  tab = open_basking()
+  for (width, height) in [(360, 740), (667, 375), (844, 390), (1024, 768), (1200, 700)] {
+    tab.resize(width, height)
+    expect not tab.overflows_horizontally(css("html, footer, .ticket"))
+  }
+}
