@@ -33,3 +33,15 @@ body {
   overflow: clip;
   background: repeating-linear-gradient(90deg, #3a070e, #74101a 22px, #3a070e 44px);
 }
+
+.ribbon {
+  margin: 0;
+  padding: 0.25em 1.8em;
+  background: var(--scarlet);
+  color: var(--cream);
+  font-size: clamp(0.7rem, min(2.6vh, 2.6vw), 1.5rem);
+  font-weight: bold;
+  letter-spacing: 0.1em;
+  text-transform: uppercase;
+  clip-path: polygon(0 0, 100% 0, calc(100% - 0.8em) 50%, 100% 100%, 0 100%, 0.8em 50%);
+}

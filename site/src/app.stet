@@ -1,3 +1,4 @@
+import ./announcement { Announcement }
 import ./commands
 import ./controls
 import ./programme { Programme }
@@ -10,7 +11,7 @@ fn key_down(event: KeyEvent) {
 
 view Page() {
   <main class="circus dark" on.keydown={key_down(event)} on.keyup={controls.key_up(event)}>
-    <div class="proscenium"><Stage/></div>
+    <div class="proscenium"><Stage/><Announcement/></div>
     <Programme/>
   </main>
 }

@@ -3,6 +3,7 @@ import ./rules/cat { Pace }
 import ./rules/room { Spot }
 import ./rules/show { Show }
 import ./rules/sun
+import ./words/billing { Bill }
 
 const tick_ms = 1000.0 * sun.tick_seconds
 
@@ -15,6 +16,7 @@ const steering_lead = 110.0
 data Steering { way: Spot, pace: Pace }
 
 pub var show = Show()
+pub var bill: Bill? = none
 var steering: Steering? = none
 
 pub fn send_cat(to: Spot, pace: Pace) {
@@ -37,7 +39,17 @@ fn tick() {
     @show.send_cat(@show.cat.at.plus(steering.way), steering.pace)
   }
 
+  naps = @show.cat.naps
   @show.advance()
+  if @show.cat.naps > naps { announce_nap() }
+}
+
+action announce_nap() {
+  restart if running
+
+  @bill = billing.for_nap(@show)
+  await sleep(2800ms)
+  @bill = none
 }
 
 task keep_time {

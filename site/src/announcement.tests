@@ -1,0 +1,23 @@
+import test_tabs { css, wait }
+import ./helpers { click_at, open_basking, scene }
+
+with test_tabs
+
+test "each nap is announced for a moment, and the bill doesn't get in the way of a click" {
+  tab = open_basking()
+  expect tab.count(css(".announcement")) == 0
+  tab.press("2")
+  wait(3s)
+  expect tab.texts(css(".announcement > *")) == [
+    "★ Madame Marmalade in Nap No. 2 ★",
+    "The Kettle Caper",
+    "She brings the very air to a boil",
+  ]
+
+  click_at(tab, 578.0, 232.0)
+  wait(2500ms)
+  expect scene(tab) == "The cat is napping under the Saucepan hoop."
+  expect tab.texts(css(".announcement h2")) == ["The Copper Comet"]
+  wait(3s)
+  expect tab.count(css(".announcement")) == 0
+}

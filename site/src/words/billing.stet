@@ -1,0 +1,58 @@
+// The cat's billing. Every nap is announced, in words that suit where she takes it.
+import ../rules/hoops { Hoop }
+import ../rules/show { Show }
+
+pub data Bill { number: Int, headline: Text, puff: Text, is_upstage: Bool }
+
+// The high hoops all hang behind this depth.
+const upstage_z = 130.0
+
+const in_the_sun = [
+  ("The Great Bask", "She absorbs an entire star, unassisted"),
+  ("The Living Furnace", "Patrons in the front row may be toasted"),
+  ("Solar Slumber", "As slept before the crowned heads of Europe"),
+  ("The Golden Loaf", "Baked fresh before your very eyes"),
+  ("Her Radiance", "Eleven pounds of incandescent repose"),
+  ("The Molten Marvel", "Is she a solid? Is she a liquid? Science is baffled"),
+  ("Sultana of Sun", "Positively her first nap in several seconds"),
+]
+
+const in_the_shade = [
+  ("The Sudden Flop", "Without warning! Without reason! Without a net!"),
+  ("Forty Winks", "Count them, ladies and gentlemen. Forty!"),
+  ("The Immovable", "Strong men have tried to step around her"),
+  ("Doze of Destiny", "On the cold, bare tiles, for your amazement"),
+  ("A Daring Pause", "Performed with all four of them"),
+]
+
+const too_cool = [
+  ("The Tepid Terror", "All of the grandeur, with none of the heat"),
+  ("A Cold Open", "The artiste is saving her warmth for a better house"),
+]
+
+table turn_under(hoop: Hoop) -> (Str, Str) {
+  :chair      => ("The Bentwood Bound", "Eighty acrobats! One spoon! No supervision!")
+  :kettle     => ("The Kettle Caper", "She brings the very air to a boil")
+  :saucepan   => ("The Copper Comet", "A meteoric ascent, conducted lying down")
+  :colander   => ("Colander of Doom", "The highest feat ever attempted while unconscious")
+  :skillet    => ("The Flying Skillet", "Out of the fur, and into the frying pan")
+  :teacup     => ("Teacup Tempest", "And not one saucer so much as rattled")
+  :high_chair => ("The High Chair", "No infant has dared what this dust will do")
+}
+
+pub fn for_nap(show: Show) -> Bill {
+  (headline, puff) = wording(show)
+  Bill { number: show.cat.naps, headline, puff, is_upstage: show.cat.at.z < upstage_z }
+}
+
+fn wording(show: Show) -> (Str, Str) {
+  earlier_naps = show.cat.naps - 1
+  if show.is_cat_in_sun() { return in_the_sun[earlier_naps % in_the_sun.size] }
+  hoop = hoops.above(show.cat.at) else return in_the_shade[earlier_naps % in_the_shade.size]
+  if show.troupe.act(hoop).is_full() { return ("Encore!", "She rests upon her laurels") }
+  if hoop.is_in_reach_of(show.cat) {
+    turn_under(hoop)
+  } else {
+    too_cool[earlier_naps % too_cool.size]
+  }
+}
