@@ -30,7 +30,6 @@ test "the tickets give each hoop's seats, and the warmth that reaches it" {
 
 test "a ticket sends the cat to fill its hoop, which lights up and keeps its motes" {
   tab = open_basking()
-  unlit = color_at(tab, 401.0, 278.0)
   tab.click(css("#ticket-2"))
   wait(12s)
   expect tab.texts(css(".full")) == ["2 Kettle 100/100 ★ full"]
@@ -41,7 +40,9 @@ test "a ticket sends the cat to fill its hoop, which lights up and keeps its mot
   expect hoops_in_reach(tab) == ["Chair-Back", "High Chair"]
   wait(20s)
   expect tallies(tab) == [900, 0, 100] and hoops_in_reach(tab).is_empty()
-  expect color_at(tab, 401.0, 278.0).g > unlit.g
+
+  // The wall above the Kettle hoop is brighter than the wall above the Teacup.
+  expect color_at(tab, 401.0, 278.0).g > color_at(tab, 1199.0, 268.0).g + 15
 }
 
 test "the number keys and B send her too, and Shift or a double click hurries her" {

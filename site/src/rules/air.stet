@@ -91,6 +91,6 @@ fn fountain(cat: Cat, at: Point, flair: Flair, seconds: F64) -> Spot {
 // The column is two ribbons that wind around each other. This gives a mote's place on its own one.
 fn ribbon(height: F64, flair: Flair, seconds: F64) -> Spot {
   side = if flair.phase < 0.5 { 0.0 } else { tau / 2.0 }
-  angle = side + flair.phase * 1.2 + height / 55.0 - seconds * 0.6
-  Spot.at_angle(angle).times(16.0 + 16.0 * flair.spread)
+  angle = side + flair.phase * 2.6 + height / 55.0 - seconds * 0.6
+  Spot.at_angle(angle).times(10.0 + 28.0 * flair.spread)
 }

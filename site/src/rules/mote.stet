@@ -4,8 +4,6 @@ import ./cat { Cat }
 import ./room { Point, Spot }
 import ./sun { tick_seconds }
 
-const falling = Point { y: -55.0 }
-
 // The share of the way that a mote's velocity moves toward the wind's in a tick. It coasts farther
 // once it's been thrown clear of the cat.
 const grip = 0.11
@@ -33,6 +31,8 @@ pub fn Mote.drift(edit self, cat: Cat, seconds: F64) {
   // A fallen mote waits where it is until the cat comes near.
   claim if old @is_fallen() and not old @is_stirred_by(cat) { identical(@at, old @at) }
 
+  // The daring ones are the lightest, so a crowd strings out as it climbs.
+  falling = Point { y: -85.0 + 60.0 * @flair.daring }
   if @is_stirred_by(cat) {
     @velocity = @velocity.toward(air.wind(cat, @at, @flair, seconds).plus(falling), grip)
     if @is_fallen() { @velocity.y = max(@velocity.y, tumble(cat, @flair)) }
@@ -49,8 +49,8 @@ pub fn Mote.drift(edit self, cat: Cat, seconds: F64) {
 // Moving paws bounce dust off the floor at this speed, which takes it no higher than the cat's hat.
 fn tumble(cat: Cat, flair: Flair) -> F64 {
   match cat.posture() {
-    :running => 200.0 + 250.0 * flair.spread
-    :strolling => 120.0 + 300.0 * flair.daring
+    :running => 180.0 + 200.0 * flair.spread
+    :strolling => 120.0 + 260.0 * flair.daring
     :settling | :napping => 0.0
   }
 }
