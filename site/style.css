@@ -23,6 +23,7 @@ body {
   display: grid;
   grid-template: minmax(0, 1fr) auto / minmax(0, 1fr);
   height: 100dvh;
+  outline: none;
   color: var(--cream);
 }
 

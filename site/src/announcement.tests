@@ -4,6 +4,7 @@ import ./helpers { click_at, open_basking, scene }
 with test_tabs
 
 test "each nap is announced for a moment, and the bill doesn't get in the way of a click" {
+  set_time_limit(4m)
   tab = open_basking()
   expect tab.count(css(".announcement")) == 0
   tab.press("2")

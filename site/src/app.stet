@@ -1,6 +1,10 @@
+// The Great Dust Circus.
+import widgets/tooltips
 import ./announcement { Announcement }
 import ./commands
 import ./controls
+import ./game
+import ./posters
 import ./programme { Programme }
 import ./stage { Stage }
 
@@ -9,9 +13,23 @@ fn key_down(event: KeyEvent) {
   commands.key_down(event)
 }
 
+// The sun shouldn't set while someone is away in another window.
+task pause_on_leaving {
+  loop {
+    await Window.wait_for(["blur"])
+    game.pause()
+  }
+}
+
 view Page() {
   <main class="circus dark" on.keydown={key_down(event)} on.keyup={controls.key_up(event)}>
-    <div class="proscenium"><Stage/><Announcement/></div>
-    <Programme/>
+    <div class="proscenium">
+      <Stage/>
+      if game.phase == :rehearsal { <posters.Playbill/> }
+      if game.phase == :performance { <Announcement/> }
+    </div>
+    if game.phase is :performance | :interval { <Programme/> }
+    if game.phase == :interval { <posters.Interval/> }
+    <tooltips.Tooltips/>
   </main>
 }

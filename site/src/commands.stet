@@ -4,24 +4,28 @@ import ./game
 import ./rules/cat { Pace }
 import ./rules/hoops { Hoop }
 
-type Order = bask(Pace) | perform(Hoop)
+type Order = bask(Pace) | perform(Hoop) | pause
 
-const commands: List<Command<Order>> = [
+const commands = Hoop.all.map(hoop => command_for(hoop)) + other_commands
+
+const other_commands: List<Command<Order>> = [
   Command { id: Order.bask(:stroll), label: "Stroll to the sun", keys: "b" },
   Command { id: Order.bask(:run), label: "Run to the sun", keys: "shift+b" },
+  Command { id: Order.pause, label: "Interval", keys: "p" },
 ]
-  + Hoop.all.map(hoop => Command {
-    id: Order.perform(hoop),
-    label: hoop.title,
-    keys: "{hoop.number()}",
-  })
+
+fn command_for(hoop: Hoop) -> Command<Order> {
+  Command { id: Order.perform(hoop), label: hoop.title, keys: "{hoop.number()}" }
+}
 
 var listener = shortcuts.Listener()
 
 pub fn key_down(event: KeyEvent) {
+  if event.repeat { return }
   order = @listener.press(event, commands) else return
   match order {
     :bask(pace) => game.send_cat_to_sun(pace)
+    :pause => game.pause()
     :perform(hoop) => game.send_cat(hoop.mark(), :stroll)
   }
 }

@@ -81,10 +81,9 @@ fn let_go() {
   game.stop_steering()
 }
 
-// A key that's let go in another window is never reported.
-task let_go_on_leaving {
-  loop {
-    await Window.wait_for(["blur"])
-    let_go()
-  }
+// A key that's let go in a dialog or in another window is never reported here.
+task let_go_between_phases {
+  restart on game.phase
+
+  let_go()
 }

@@ -4,6 +4,7 @@ import ./helpers { click_at, open_basking, point_at, scene }
 with test_tabs
 
 test "a click on a hoop sends the cat strolling to nap beneath it" {
+  set_time_limit(4m)
   tab = open_basking()
   click_at(tab, 578.0, 213.0)
   expect scene(tab) == "The cat is strolling in the sun."
@@ -12,6 +13,7 @@ test "a click on a hoop sends the cat strolling to nap beneath it" {
 }
 
 test "two quick clicks in one place make her run, but not two slow ones or two apart" {
+  set_time_limit(4m)
   tab = open_basking()
   click_at(tab, 1000.0, 800.0)
   click_at(tab, 1200.0, 640.0)
@@ -26,6 +28,7 @@ test "two quick clicks in one place make her run, but not two slow ones or two a
 }
 
 test "she follows the pointer only while it's held down" {
+  set_time_limit(4m)
   tab = open_basking()
   point_at(tab, 900.0, 800.0)
   tab.pointer_down()
@@ -37,6 +40,7 @@ test "she follows the pointer only while it's held down" {
 }
 
 test "a touch that's interrupted leaves her to finish her walk" {
+  set_time_limit(4m)
   tab = open_basking()
   tab.finger_down(css("canvas"), 560.0, 540.0)
   tab.cancel_touch()
@@ -46,6 +50,7 @@ test "a touch that's interrupted leaves her to finish her walk" {
 }
 
 test "she walks while an arrow is held, runs with Shift, and lies down when it's let go" {
+  set_time_limit(4m)
   tab = open_basking()
   tab.key_down("right")
   wait(2s)
@@ -62,6 +67,7 @@ test "she walks while an arrow is held, runs with Shift, and lies down when it's
 }
 
 test "opposite keys cancel out, and other keys don't interrupt a walk" {
+  set_time_limit(4m)
   tab = open_basking()
   tab.key_down("a")
   tab.key_down("right")

@@ -3,6 +3,7 @@ import ./rules/cat { Pace }
 import ./rules/room { Spot }
 import ./rules/show { Show }
 import ./rules/sun
+import ./rules/understudy { Understudy }
 import ./words/billing { Bill }
 
 const tick_ms = 1000.0 * sun.tick_seconds
@@ -13,13 +14,36 @@ const longest_frame_ms = 500.0
 // A cat who's being steered is sent this far ahead of herself on every tick.
 const steering_lead = 110.0
 
+// The rehearsal starts over before the sun leads the cat behind the playbill.
+const rehearsal_ticks = 55 * sun.ticks_per_second
+
+pub type Phase = rehearsal | performance | interval
+
 data Steering { way: Spot, pace: Pace }
 
+pub var phase = Phase.rehearsal
 pub var show = Show()
 pub var bill: Bill? = none
+var stand_in = Understudy.basking
 var steering: Steering? = none
 
+pub fn raise_curtain() {
+  @phase = :performance
+  @show = Show()
+  @bill = none
+  @steering = none
+}
+
+pub fn pause() {
+  if @phase == :performance { @phase = :interval }
+}
+
+pub fn resume() {
+  if @phase == :interval { @phase = :performance }
+}
+
 pub fn send_cat(to: Spot, pace: Pace) {
+  if @phase != :performance { return }
   @steering = none
   @show.send_cat(to, pace)
 }
@@ -27,6 +51,7 @@ pub fn send_cat(to: Spot, pace: Pace) {
 pub fn send_cat_to_sun(pace: Pace) { send_cat(sun.center(@show.time), pace) }
 
 pub fn steer(way: Spot, pace: Pace) {
+  if @phase != :performance { return }
   @steering = Steering { way: way.with_length(steering_lead), pace }
 }
 
@@ -35,6 +60,24 @@ pub fn stop_steering() {
 }
 
 fn tick() {
+  match @phase {
+    :rehearsal => rehearse()
+    :performance => perform()
+    :interval => {}
+  }
+}
+
+fn rehearse() {
+  if @show.ticks == rehearsal_ticks {
+    @show = Show()
+    @stand_in = :basking
+  }
+
+  @stand_in.direct(edit @show)
+  @show.advance()
+}
+
+fn perform() {
   if @steering is some(steering) {
     @show.send_cat(@show.cat.at.plus(steering.way), steering.pace)
   }

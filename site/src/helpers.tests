@@ -20,10 +20,16 @@ pub fn click_at(tab: BrowserTab, x: F64, y: F64) {
 // What a screen reader says of the picture.
 pub fn scene(tab: BrowserTab) -> Text { tab.name_of(css("canvas")) }
 
-// Opens the page, and waits until the cat has made her entrance and is fully warm.
-pub fn open_basking() -> BrowserTab {
+pub fn open_show(frame_rate: Int = 4) -> BrowserTab {
   tab = open_tab("/")
-  tab.set_frame_rate(4)
+  tab.set_frame_rate(frame_rate)
+  tab.click("Raise the curtain")
+  tab
+}
+
+// Starts the show, and waits until the cat has made her entrance and is fully warm.
+pub fn open_basking() -> BrowserTab {
+  tab = open_show()
   wait(10s)
   tab
 }

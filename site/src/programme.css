@@ -33,6 +33,9 @@ p { margin: 0 }
   text-align: right;
 }
 
+.switches { display: flex }
+.switches button { color: var(--gold) }
+
 .tickets {
   display: grid;
   grid-template-columns: repeat(8, minmax(0, 1fr));

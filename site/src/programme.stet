@@ -20,6 +20,18 @@ pub view Programme() {
       <p class="clock">
         <b role="timer">{sun.clock_text(game.show.time)}</b>" · sunset {sun.clock_text(sun.sunset)}"
       </p>
+      <div class="switches">
+        <button
+          class="icon ghost"
+          aria-label="Interval and help"
+          data-tip="Interval and help"
+          data-tip-keys="P"
+          data-tip-side="top"
+          on.click={game.pause()}
+        >
+          <Icon name={icons.pause}/>
+        </button>
+      </div>
     </div>
     <div class="tickets" role="group" aria-label="Send the cat">
       <SunTicket/>

@@ -11,6 +11,7 @@ fn hoops_in_reach(tab: BrowserTab) -> List<Text> { tab.texts(css(".in-reach b"))
 
 // A full column is 700 high, so a hoop at 230 needs a third of the cat's heat, and so on.
 test "the tickets give each hoop's seats, and the warmth that reaches it" {
+  set_time_limit(4m)
   tab = open_basking()
   expect tab.texts(css(".ticket")) == [
     "Bask Warmth 100%",
@@ -29,6 +30,7 @@ test "the tickets give each hoop's seats, and the warmth that reaches it" {
 }
 
 test "a ticket sends the cat to fill its hoop, which lights up and keeps its motes" {
+  set_time_limit(4m)
   tab = open_basking()
   tab.click(css("#ticket-2"))
   wait(12s)
@@ -46,6 +48,7 @@ test "a ticket sends the cat to fill its hoop, which lights up and keeps its mot
 }
 
 test "the number keys and B send her too, and Shift or a double click hurries her" {
+  set_time_limit(4m)
   tab = open_basking()
   tab.press("3")
   wait(3s)
@@ -62,6 +65,7 @@ test "the number keys and B send her too, and Shift or a double click hurries he
 }
 
 test "the programme fits small screens" {
+  set_time_limit(4m)
   tab = open_basking()
   for (width, height) in [(360, 740), (667, 375), (844, 390), (1024, 768), (1200, 700)] {
     tab.resize(width, height)

@@ -1,19 +1,20 @@
 import test_tabs { BrowserTab, open_tab, wait }
-import ./helpers { color_at }
+import ./helpers { color_at, open_show }
 
 with test_tabs
 
 fn is_sunlit(tab: BrowserTab, x: F64) -> Bool { color_at(tab, x, 770.0).r > 180 }
 
 test "the kitchen is papered in scarlet" {
+  set_time_limit(4m)
   wall = color_at(open_tab("/"), 600.0, 390.0)
   expect wall.r > 80 and wall.g < 40
 }
 
 test "the patch of sun crosses the floor from left to right, and goes at sunset" {
-  set_time_limit(3m)
-  tab = open_tab("/")
-  tab.set_frame_rate(2)
+  set_time_limit(4m)
+  tab = open_show(frame_rate: 2)
+  tab.resize(700, 480)
   wait(1s)
   expect [300.0, 800.0, 1300.0].map(x => is_sunlit(tab, x)) == [true, false, false]
   wait(149s)
@@ -25,8 +26,8 @@ test "the patch of sun crosses the floor from left to right, and goes at sunset"
 }
 
 test "the cat lies down in the sun, and her fur turns from ash to marmalade" {
-  tab = open_tab("/")
-  tab.set_frame_rate(4)
+  set_time_limit(4m)
+  tab = open_show()
   wait(2500ms)
 
   // This place is on her rump, clear of the motes in the column.

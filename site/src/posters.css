@@ -1,0 +1,131 @@
+.poster {
+  display: grid;
+  justify-items: center;
+  gap: 0.6em;
+  padding: 1.4em 1.6em;
+  border: 0.4em double var(--gold);
+  background:
+    radial-gradient(transparent, rgb(34 6 10 / 0.7)),
+    repeating-conic-gradient(at 50% 28%, #74121d 0 7.5deg, #5a0d17 0 15deg);
+  box-shadow: 0 0 0 0.3em var(--ink), 0 1em 3em rgb(0 0 0 / 0.6);
+  color: var(--cream);
+  line-height: 1.25;
+  text-align: center;
+}
+
+.poster > * { margin: 0 }
+
+button {
+  height: auto;
+  padding: 0.55em 1.3em;
+  border: 1px solid var(--gold);
+  background: var(--ink);
+  color: var(--gold);
+  font-size: 1.1em;
+  font-weight: bold;
+}
+
+button.primary {
+  background: var(--gold);
+  color: var(--ink);
+}
+
+.starring { color: inherit; font-style: italic }
+
+/* It stands to one side, so that the rehearsal can be seen beside it. */
+.playbill {
+  position: absolute;
+  top: 51%;
+  left: 47%;
+  width: 33em;
+  font-size: min(2.4cqh, 1.5cqw);
+  translate: 0 -50%;
+}
+
+h1 { font-size: 9.4em }
+
+.lead-in {
+  display: block;
+  margin-bottom: 0.2em;
+  font-size: 0.45em;
+}
+
+.playbill .ribbon { font-size: 1em }
+.playbill h1 { margin-block: 0.02em 0.06em }
+
+.name {
+  color: var(--gold);
+  font-size: 1.9em;
+  font-weight: bold;
+  letter-spacing: 0.06em;
+  line-height: 0.9;
+  text-transform: uppercase;
+}
+
+ol {
+  display: grid;
+  grid-template-columns: repeat(3, 1fr);
+  gap: 1em;
+  padding: 0.7em 0;
+  border-block: 1px solid var(--brass);
+  list-style: none;
+}
+
+li { margin: 0 }
+
+li b, dt {
+  display: block;
+  color: var(--gold);
+  font-weight: bold;
+  letter-spacing: 0.1em;
+  text-transform: uppercase;
+}
+
+.small-print { font-size: 0.9em }
+
+@container (aspect-ratio < 1) {
+  .playbill {
+    top: 4cqh;
+    left: 50%;
+    width: 26em;
+    padding-inline: 0.8em;
+    font-size: min(1.8cqh, 3.6cqw);
+    translate: -50% 0;
+  }
+
+  h1 { font-size: 7.4em }
+}
+
+/* A phone on its side gets less lettering, so that the instructions can be read. */
+@container (height < 500px) and (aspect-ratio > 1) {
+  .playbill { left: 40%; padding-block: 0.8em; font-size: min(3.4cqh, 1.75cqw) }
+  .playbill .ribbon, .titles { display: none }
+  h1 { font-size: 5.5em }
+}
+
+.interval {
+  width: min(34rem, 94vw);
+  border-radius: 0;
+}
+
+.interval h2 { font-size: min(7rem, 16vh) }
+
+dl {
+  display: grid;
+  grid-template-columns: max-content 1fr;
+  align-items: baseline;
+  gap: 0.5em 1em;
+  padding: 0.8em 0;
+  border-block: 1px solid var(--brass);
+  text-align: left;
+}
+
+dt { font-size: 0.85em }
+dd { margin: 0 }
+
+.choices {
+  display: flex;
+  flex-wrap: wrap;
+  justify-content: center;
+  gap: 0.6em;
+}

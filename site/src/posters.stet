@@ -1,0 +1,55 @@
+// The posters that go up around the show.
+import widgets/dialog
+import ./game
+import ./lettering { Lettering }
+
+pub view Playbill() {
+  <section class="poster playbill">
+    <p class="ribbon">"★ One day only ★"</p>
+    <h1>
+      <span class="lead-in"><Lettering text="The Great"/></span>" "
+      <Lettering text="Dust Circus"/>
+    </h1>
+    <p class="starring">"A thousand acrobats, conducted lying down by"</p>
+    <p class="name">"Madame Marmalade"</p>
+    <p class="starring titles">"Empress of the Updraft · Duchess of the Warm Tile"</p>
+    <ol>
+      <li><b>"Bask"</b>" in the sun to warm your fur and raise the dust."</li>
+      <li><b>"Stroll"</b>" and the troupe follows. Run, and it scatters."</li>
+      <li><b>"Nap"</b>" under a hoop, still warm. Fill all seven by sunset."</li>
+    </ol>
+    <button class="primary" autofocus on.click={game.raise_curtain()}>"Raise the curtain"</button>
+    <p class="small-print">"Click or tap where the cat should lie, or use the arrow keys."</p>
+  </section>
+}
+
+const directions = [
+  ("Stroll", "Click, tap or drag on the floor. Or hold the arrow keys or WASD."),
+  ("Run", "Double-click or double-tap. Or hold Shift as you click or steer."),
+  ("Nap", "Just stop. She needs no encouragement."),
+  ("To a hoop", "Pick its ring or its ticket, or press 1 to 7."),
+  ("To the sun", "Pick the Bask ticket, or press B. Shift and B runs there."),
+  ("Interval", "Press P."),
+]
+
+pub view Interval() {
+  <dialog.Dialog
+    class="poster interval"
+    aria-label="Interval"
+    on.close={game.resume()}
+    on.keydown={if event.key == "p" and not event.repeat { game.resume() }}
+  >
+    <h2><Lettering text="Interval"/></h2>
+    <p class="starring">"The sun has agreed to wait."</p>
+    <dl>
+      for (move, how) in directions key move {
+        <dt>{move}</dt>
+        <dd>{how}</dd>
+      }
+    </dl>
+    <div class="choices">
+      <button class="primary" autofocus on.click={game.resume()}>"On with the show"</button>
+      <button on.click={game.raise_curtain()}>"Start the day again"</button>
+    </div>
+  </dialog.Dialog>
+}

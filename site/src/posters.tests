@@ -1,0 +1,70 @@
+import test_tabs { becomes_true, css, open_tab, role, wait }
+import ./helpers { open_basking, scene }
+
+with test_tabs
+
+test "the understudy rehearses behind the playbill, and the real day starts afresh" {
+  set_time_limit(4m)
+  tab = open_tab("/")
+  tab.set_frame_rate(2)
+  expect tab.texts(css("h1")) == ["The Great Dust Circus"]
+  tab.press("7")
+  wait(13s)
+  expect scene(tab) != "The cat is napping under the High Chair hoop."
+  expect becomes_true(20s, () => scene(tab) == "The cat is napping under the Chair-Back hoop.")
+  wait(4s)
+  tab.press("enter")
+  expect tab.texts(role(:timer)) == ["9:00 am"]
+  expect tab.texts(css(".census")) == ["1000 on the floor · 0 aloft · 0 in hoops"]
+}
+
+test "the interval stops the day, however it's begun and ended" {
+  set_time_limit(4m)
+  tab = open_basking()
+  tab.press("p")
+  wait(3s)
+  expect tab.is_visible("The sun has agreed to wait.")
+  tab.press("p")
+  tab.click("Interval and help")
+  wait(3s)
+  tab.press("escape")
+  tab.press("p")
+  tab.press("3")
+  tab.click("On with the show")
+  wait(1s)
+  expect tab.texts(role(:timer)) == ["9:22 am"]
+  expect scene(tab) == "The cat is napping in the sun."
+}
+
+test "an arrow that's let go during the interval doesn't stay held" {
+  set_time_limit(4m)
+  tab = open_basking()
+  tab.key_down("right")
+  wait(2s)
+  tab.press("p")
+  tab.key_up("right")
+  tab.click("On with the show")
+  wait(1s)
+  expect scene(tab) == "The cat is napping in the shade."
+}
+
+test "the day can be started again from the interval" {
+  set_time_limit(4m)
+  tab = open_basking()
+  tab.press("p")
+  tab.click("Start the day again")
+  expect tab.texts(role(:timer)) == ["9:00 am"] and tab.is_visible("Warmth 0%")
+  wait(3s)
+  expect tab.is_visible("★ Madame Marmalade in Nap No. 1 ★")
+}
+
+test "the playbill fits the window" {
+  set_time_limit(4m)
+  tab = open_tab("/")
+  for (width, height) in [(360, 640), (667, 375), (768, 1024), (1024, 768), (1920, 900)] {
+    tab.resize(width, height)
+    box = tab.bounding_box(css(".playbill"))
+    expect box.x >= 0.0 and box.x + box.width <= F64(width)
+    expect box.y >= 0.0 and box.y + box.height <= F64(height)
+  }
+}
