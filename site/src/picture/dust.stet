@@ -11,11 +11,10 @@ import ./paint { Pen }
 const streak_seconds = 0.07
 
 pub fn draw_fallen(pen: Pen, motes: [Mote]) {
-  paint.traced(pen, "#e2bd8a", () => {
-    for mote in motes {
-      if mote.is_fallen() { trace_mote(pen, mote) }
-    }
-  })
+  pen.fill_style = "#e2bd8a"
+  for mote in motes {
+    if mote.is_fallen() { speck(pen, mote) }
+  }
 }
 
 pub fn draw_aloft(pen: Pen, motes: [Mote], seconds: F64) {
@@ -30,9 +29,8 @@ pub fn draw_aloft(pen: Pen, motes: [Mote], seconds: F64) {
   }
 
   paint.shining(pen, () => paint.stroke(pen, "rgb(255 150 40 / 0.2)", 4))
-  paint.traced(pen, "#ffe49a", () => {
-    for mote in aloft { trace_mote(pen, mote) }
-  })
+  pen.fill_style = "#ffe49a"
+  for mote in aloft { speck(pen, mote) }
 
   paint.traced(pen, "white", () => {
     for mote in aloft {
@@ -41,8 +39,11 @@ pub fn draw_aloft(pen: Pen, motes: [Mote], seconds: F64) {
   })
 }
 
-fn trace_mote(pen: Pen, mote: Mote) {
-  trace_dot(pen, lens.project(mote.at), 1.2 + mote.flair.spread)
+// At this size a square passes for a disc, and is much quicker to paint.
+fn speck(pen: Pen, mote: Mote) {
+  at = lens.project(mote.at)
+  size = (2.0 + 1.6 * mote.flair.spread) * at.scale
+  pen.fill_rect(at.x - size / 2.0, at.y - size / 2.0, size, size)
 }
 
 pub fn trace_line(pen: Pen, from: Pixel, to: Pixel) {
@@ -80,8 +81,5 @@ pub fn draw_updraft(pen: Pen, cat: Cat, seconds: F64) {
     }
   }
 
-  paint.shining(pen, () => {
-    paint.stroke(pen, "rgb(255 130 40 / 0.06)", 22)
-    paint.stroke(pen, "rgb(255 160 60 / 0.09)", 3)
-  })
+  paint.stroke(pen, "rgb(255 170 70 / 0.17)", 4)
 }

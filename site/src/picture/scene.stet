@@ -23,7 +23,7 @@ pub fn Scene.on(canvas: HTMLCanvasElement, rows: Int) -> Scene? {
 fn fitted_pen(canvas: HTMLCanvasElement, rows: Int) -> Pen? {
   canvas.width = rows * 16 / 9
   canvas.height = rows
-  pen = try canvas.get_context("2d")
+  pen = try canvas.get_context("2d", alpha: false)
   pen.scale(F64(canvas.width) / lens.width, F64(rows) / lens.height)
   pen.line_cap = :round
   pen.line_join = :round
