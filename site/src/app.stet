@@ -30,6 +30,7 @@ view Page() {
     </div>
     if game.phase is :performance | :interval { <Programme/> }
     if game.phase == :interval { <posters.Interval/> }
+    if game.phase == :curtain_call { <posters.CurtainCall/> }
     <tooltips.Tooltips/>
   </main>
 }

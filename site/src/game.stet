@@ -4,6 +4,7 @@ import ./rules/room { Spot }
 import ./rules/show { Show }
 import ./rules/sun
 import ./rules/understudy { Understudy }
+import ./scrapbook
 import ./words/billing { Bill }
 
 const tick_ms = 1000.0 * sun.tick_seconds
@@ -17,7 +18,7 @@ const steering_lead = 110.0
 // The rehearsal starts over before the sun leads the cat behind the playbill.
 const rehearsal_ticks = 55 * sun.ticks_per_second
 
-pub type Phase = rehearsal | performance | interval
+pub type Phase = rehearsal | performance | interval | curtain_call
 
 data Steering { way: Spot, pace: Pace }
 
@@ -26,6 +27,8 @@ pub var show = Show()
 pub var bill: Bill? = none
 var stand_in = Understudy.basking
 var steering: Steering? = none
+
+live is_over = @show.outcome() is not none
 
 pub fn raise_curtain() {
   @phase = :performance
@@ -64,6 +67,7 @@ fn tick() {
     :rehearsal => rehearse()
     :performance => perform()
     :interval => {}
+    :curtain_call => @show.advance()
   }
 }
 
@@ -93,6 +97,15 @@ action announce_nap() {
   @bill = billing.for_nap(@show)
   await sleep(2800ms)
   @bill = none
+}
+
+// The last chandelier gets a moment to open before the notices come in.
+task close_the_show {
+  run while @is_over and @phase == :performance
+
+  if @show.outcome() == :triumph { scrapbook.note_triumph(@show.time) }
+  await sleep(3s)
+  @phase = :curtain_call
 }
 
 task keep_time {

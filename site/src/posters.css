@@ -129,3 +129,22 @@ dd { margin: 0 }
   justify-content: center;
   gap: 0.6em;
 }
+
+.curtain-call {
+  display: flex;
+  flex-wrap: wrap;
+  align-items: center;
+  justify-content: center;
+  gap: 0.8em 2.2em;
+  padding: 0.9em;
+  font-size: clamp(0.7rem, min(2.3vh, 3.8vw), 1.3rem);
+}
+
+.curtain-call h2 { font-size: 6em }
+.curtain-call p { margin: 0.2em 0 }
+
+.summary {
+  color: var(--gold);
+  font-size: 1.25em;
+  font-weight: bold;
+}

@@ -2,6 +2,9 @@
 import widgets/dialog
 import ./game
 import ./lettering { Lettering }
+import ./rules/sun
+import ./scrapbook
+import ./words/notices
 
 pub view Playbill() {
   <section class="poster playbill">
@@ -52,4 +55,19 @@ pub view Interval() {
       <button on.click={game.raise_curtain()}>"Start the day again"</button>
     </div>
   </dialog.Dialog>
+}
+
+// This takes the programme's place, so that it hides none of the chandeliers.
+pub view CurtainCall() {
+  live notice = notices.for_show(game.show)
+
+  <section class="poster curtain-call">
+    <h2><Lettering text={@notice.headline}/></h2>
+    <div role="status">
+      <p class="summary">{@notice.summary}</p>
+      <p class="starring">{@notice.review}</p>
+      if scrapbook.earliest_triumph is some(time) { <p>"House record: {sun.clock_text(time)}"</p> }
+    </div>
+    <button class="primary" autofocus on.click={game.raise_curtain()}>"Play another day"</button>
+  </section>
 }

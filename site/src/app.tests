@@ -1,0 +1,57 @@
+// Whole days, played from the first poster to the last.
+import test_tabs { BrowserTab, becomes_true, css, role, wait }
+import ./helpers { open_show, scene }
+
+with test_tabs
+
+// A small window and few frames make a day quicker to play.
+fn open_small_show() -> BrowserTab {
+  tab = open_show(frame_rate: 2)
+  tab.resize(700, 400)
+  tab
+}
+
+fn is_open(tab: BrowserTab, hoop: Int) -> Bool { tab.count(css("#ticket-{hoop}:not(.full)")) == 1 }
+
+// Plays as the page's own words suggest, going only by the tickets.
+fn fill(tab: BrowserTab, hoop: Int) {
+  while is_open(tab, hoop) {
+    tab.press("b")
+    expect becomes_true(20s, () => tab.texts(css(".sun small")) == ["Warmth 100%"])
+    tab.press("{hoop}")
+    expect becomes_true(20s, () => tab.count(css("#ticket-{hoop}.in-reach:not(.full)")) == 0)
+  }
+}
+
+test "following the tickets fills every hoop, and only an earlier finish replaces the record" {
+  set_time_limit(6m)
+  tab = open_small_show()
+  record = each(30, 17_000)
+  tab.store(:local, "scrapbook", "\{\"earliest_triumph\":{record}}")
+  for hoop in 1..=7 { fill(tab, hoop) }
+
+  finish = tab.texts(role(:timer))[0]
+  expect tab.texts(css(".census b"))[2] == "800"
+  wait(4s)
+  expect tab.texts(css("h2")) == ["A Triumph!"]
+  expect tab.has_text(css(".summary"), "All 7 hoops filled by {finish}, in ")
+  expect tab.is_visible("House record: {if record == 30 { "9:01 am" } else { finish }}")
+}
+
+test "sunset ends an unfinished show, which sets no record, and another day can be played" {
+  set_time_limit(6m)
+  tab = open_small_show()
+  fill(tab, 1)
+  wait(290s)
+  expect tab.texts(css(".curtain-call h2, .curtain-call p")) == [
+    "A Fine Start",
+    "1 of 7 hoops filled by sunset, in 2 naps.",
+    "“Flashes of genius, between naps.” — The Daily Crumb",
+  ]
+
+  tab.press("4")
+  expect scene(tab) == "The cat is napping under the Chair-Back hoop."
+  tab.click("Play another day")
+  wait(5s)
+  expect tab.texts(role(:timer)) == ["9:10 am"] and tab.count(css(".full")) == 0
+}

@@ -1,0 +1,24 @@
+// The next morning's reviews.
+import ../rules/show { Show }
+import ../rules/sun
+
+pub data Notice { headline: Text, summary: Text, review: Text }
+
+table verdict(hoops_filled: Int) -> (Str, Str) {
+  0     => ("Good Night", "“A cat slept. We have no notes.” — The Pantry Post")
+  1..=3 => ("A Fine Start", "“Flashes of genius, between naps.” — The Daily Crumb")
+  4..=6 => ("Bravo!", "“We gasped. We wept. We sneezed.” — The Skirting Board Gazette")
+  else  => ("A Triumph!", "“The greatest show on hearth.” — The Mousehole Times")
+}
+
+pub fn for_show(show: Show) -> Notice {
+  filled = show.troupe.hoops_filled()
+  (headline, review) = verdict(filled)
+  feat = if show.outcome() == :triumph {
+    "All 7 hoops filled by {sun.clock_text(show.time)}"
+  } else {
+    "{filled} of 7 hoops filled by sunset"
+  }
+
+  Notice { headline, summary: "{feat}, in {show.cat.naps.with_noun("nap", "naps")}.", review }
+}
