@@ -26,7 +26,7 @@ fn fill(tab: BrowserTab, hoop: Int) {
 test "following the tickets fills every hoop, and only an earlier finish replaces the record" {
   set_time_limit(6m)
   tab = open_small_show()
-  record = each(30, 17_000)
+  record = each(30, 11_000)
   tab.store(:local, "scrapbook", "\{\"earliest_triumph\":{record}}")
   for hoop in 1..=7 { fill(tab, hoop) }
 
@@ -42,7 +42,7 @@ test "sunset ends an unfinished show, which sets no record, and another day can 
   set_time_limit(6m)
   tab = open_small_show()
   fill(tab, 1)
-  wait(290s)
+  wait(230s)
   expect tab.texts(css(".curtain-call h2, .curtain-call p")) == [
     "A Fine Start",
     "1 of 7 hoops filled by sunset, in 2 naps.",
@@ -53,5 +53,5 @@ test "sunset ends an unfinished show, which sets no record, and another day can 
   expect scene(tab) == "The cat is napping under the Chair-Back hoop."
   tab.click("Play another day")
   wait(5s)
-  expect tab.texts(role(:timer)) == ["9:10 am"] and tab.count(css(".full")) == 0
+  expect tab.texts(role(:timer)) == ["9:12 am"] and tab.count(css(".full")) == 0
 }

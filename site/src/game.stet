@@ -16,7 +16,7 @@ const longest_frame_ms = 500.0
 const steering_lead = 110.0
 
 // The rehearsal starts over before the sun leads the cat behind the playbill.
-const rehearsal_ticks = 55 * sun.ticks_per_second
+const rehearsal_ticks = 50 * sun.ticks_per_second
 
 pub type Phase = rehearsal | performance | interval | curtain_call
 

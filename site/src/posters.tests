@@ -32,7 +32,7 @@ test "the interval stops the day, however it's begun and ended" {
   tab.press("3")
   tab.click("On with the show")
   wait(1s)
-  expect tab.texts(role(:timer)) == ["9:22 am"]
+  expect tab.texts(role(:timer)) == ["9:27 am"]
   expect scene(tab) == "The cat is napping in the sun."
 }
 

@@ -24,8 +24,8 @@ test "the tickets give each hoop's seats, and the warmth that reaches it" {
     "7 High Chair 0/100 needs 39%",
   ]
 
-  // Each second is two minutes of the day.
-  expect tab.texts(role(:timer)) == ["9:20 am"]
+  // Each second is two and a half minutes of the day.
+  expect tab.texts(role(:timer)) == ["9:25 am"]
   expect tallies(tab).sum() == 1000 and tallies(tab)[1] > 300 and tallies(tab)[2] == 0
 }
 

@@ -17,9 +17,9 @@ test "the patch of sun crosses the floor from left to right, and goes at sunset"
   tab.resize(700, 480)
   wait(1s)
   expect [300.0, 800.0, 1300.0].map(x => is_sunlit(tab, x)) == [true, false, false]
-  wait(149s)
+  wait(119s)
   expect [300.0, 800.0, 1300.0].map(x => is_sunlit(tab, x)) == [false, true, false]
-  wait(145s)
+  wait(115s)
   expect [300.0, 800.0, 1300.0].map(x => is_sunlit(tab, x)) == [false, false, true]
   wait(10s)
   expect not is_sunlit(tab, 1300.0)

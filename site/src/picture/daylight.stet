@@ -19,7 +19,10 @@ fn dusk(time: Time) -> F64 { max((sun.progress(time) - 0.62) / 0.38, 0.0) }
 pub fn draw(pen: Pen, time: Time) {
   clock(pen, time)
   gloom = if time == sun.sunset { 0.62 } else { 0.5 * dusk(time) }
-  if gloom > 0.0 { paint.box(pen, "rgb(16 4 30 / {gloom.to_fixed(3)})", 0, 0, lens.width, lens.height) }
+  if gloom > 0.0 {
+    paint.box(pen, "rgb(16 4 30 / {gloom.to_fixed(3)})", 0, 0, lens.width, lens.height)
+  }
+
   sky(pen, time)
   if time < sun.sunset {
     patch(pen, time)

@@ -1,4 +1,4 @@
-const midday = 9000
+const midday = sun.sunset / 2
 const sunny = Spot { x: 0.0, z: 270.0 }
 const shady = Spot { x: 0.0, z: 20.0 }
 

@@ -1,7 +1,7 @@
 import ./cat { full_heat }
 import ./sun
 
-const midday = 9000
+const midday = sun.sunset / 2
 const sunny = Spot { x: 0.0, z: 270.0 }
 
 type Percent = Int where 0 <= it <= 100

@@ -43,9 +43,9 @@ test "a stroll brings the troupe along, and a run leaves it behind" {
   expect if pace == :stroll { near > 300 } else { near < 100 }
 }
 
-test "night falls after five minutes" {
+test "night falls after four minutes" {
   var show = Show()
-  pass(edit show, 299)
+  pass(edit show, 239)
   expect show.outcome() is none
   pass(edit show, 1)
   expect show.outcome() == :nightfall

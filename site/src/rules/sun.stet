@@ -4,10 +4,10 @@ import ./room { Spot }
 pub const ticks_per_second = 60
 pub const tick_seconds = 1.0 / 60.0
 
-// The day runs from nine in the morning to seven in the evening, and takes five minutes to play.
+// The day runs from nine in the morning to seven in the evening, and takes four minutes to play.
 const opening_hour = 9
-const ticks_per_minute = 30
-pub const sunset = 18_000
+const ticks_per_minute = 24
+pub const sunset = 14_400
 
 // The ticks since the curtain rose.
 pub type Time = Int where 0 <= it <= sunset

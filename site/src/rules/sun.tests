@@ -1,7 +1,7 @@
 expect clock_text(0) == "9:00 am"
-expect clock_text(5399) == "11:59 am"
-expect clock_text(5400) == "12:00 pm"
-expect clock_text(7350) == "1:05 pm"
+expect clock_text(4319) == "11:59 am"
+expect clock_text(4320) == "12:00 pm"
+expect clock_text(5880) == "1:05 pm"
 expect clock_text(sunset) == "7:00 pm"
 
 test "the patch creeps to the right, a little at a time" (time: Time) {

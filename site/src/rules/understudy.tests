@@ -14,7 +14,7 @@ test "every hoop can be filled before sunset, with half the day to spare" {
   var show = Show()
   play_out(edit show)
   expect show.troupe.acts.map(act => act.seated()) == [80, 100, 130, 150, 130, 110, 100]
-  expect show.outcome() == :triumph and show.time < 9000
+  expect show.outcome() == :triumph and show.time < sun.sunset / 2
 }
 
 test "a minute of mischief doesn't spoil the day" {
@@ -34,7 +34,7 @@ test "a minute of mischief doesn't spoil the day" {
 
 test "at any hour, a stroll from the sun brings enough heat to reach any hoop" {
   hoop = Hoop.all[each(0..7)]
-  for start in 0..=16_800 by 600 {
+  for start in 0..=13_200 by 600 {
     var cat = Cat(sun.center(start)), time = start
     while cat.at != hoop.mark() or cat.posture() != :napping {
       if cat.heat == full_heat { cat.send(hoop.mark(), :stroll) }
