@@ -1,10 +1,11 @@
 // The keyboard's shortcuts. The keys that are held down to steer are in controls.stet.
 import widgets/shortcuts { Command }
+import ./band
 import ./game
 import ./rules/cat { Pace }
 import ./rules/hoops { Hoop }
 
-type Order = bask(Pace) | perform(Hoop) | pause
+type Order = bask(Pace) | perform(Hoop) | pause | mute
 
 const commands = Hoop.all.map(hoop => command_for(hoop)) + other_commands
 
@@ -12,6 +13,7 @@ const other_commands: List<Command<Order>> = [
   Command { id: Order.bask(:stroll), label: "Stroll to the sun", keys: "b" },
   Command { id: Order.bask(:run), label: "Run to the sun", keys: "shift+b" },
   Command { id: Order.pause, label: "Interval", keys: "p" },
+  Command { id: Order.mute, label: "Sound", keys: "m" },
 ]
 
 fn command_for(hoop: Hoop) -> Command<Order> {
@@ -25,6 +27,7 @@ pub fn key_down(event: KeyEvent) {
   order = @listener.press(event, commands) else return
   match order {
     :bask(pace) => game.send_cat_to_sun(pace)
+    :mute => band.toggle()
     :pause => game.pause()
     :perform(hoop) => game.send_cat(hoop.mark(), :stroll)
   }

@@ -1,5 +1,6 @@
 // The strip below the stage: the commentary, the tallies, and a ticket for the sun and each hoop.
 import icons { Icon }
+import ./band
 import ./controls
 import ./game
 import ./rules/cat { Pace }
@@ -21,16 +22,16 @@ pub view Programme() {
         <b role="timer">{sun.clock_text(game.show.time)}</b>" · sunset {sun.clock_text(sun.sunset)}"
       </p>
       <div class="switches">
-        <button
-          class="icon ghost"
-          aria-label="Interval and help"
-          data-tip="Interval and help"
-          data-tip-keys="P"
-          data-tip-side="top"
-          on.click={game.pause()}
+        <Switch
+          label={if band.is_muted { "Strike up the band" } else { "Silence the band" }}
+          shortcut="M"
+          on.press={band.toggle()}
         >
+          <Icon name={if band.is_muted { icons.volume_x } else { icons.volume_2 }}/>
+        </Switch>
+        <Switch label="Interval and help" shortcut="P" on.press={game.pause()}>
           <Icon name={icons.pause}/>
-        </button>
+        </Switch>
       </div>
     </div>
     <div class="tickets" role="group" aria-label="Send the cat">
@@ -38,6 +39,19 @@ pub view Programme() {
       for hoop in Hoop.all { <HoopTicket hoop={hoop}/> }
     </div>
   </footer>
+}
+
+view Switch(label: Str, shortcut: Str, children: view(), on.press) {
+  <button
+    class="icon ghost"
+    aria-label={label}
+    data-tip={label}
+    data-tip-keys={shortcut}
+    data-tip-side="top"
+    on.click={on.press()}
+  >
+    children()
+  </button>
 }
 
 fn pace_of(click: PointerEvent) -> Pace { controls.pace_for(click.shift or click.click_count > 1) }
