@@ -16,7 +16,11 @@ pub const scatter_reach = 190.0
 // What makes one mote fly differently from the next. Each part is from 0 to 1.
 pub data Flair { phase: F64, spread: F64, daring: F64 }
 
-pub fn column_height(heat: Heat) -> Int { heat * tallest_column / full_heat }
+pub fn column_height(heat: Heat) -> Int {
+  claim result == heat * 7 / 12
+
+  heat * tallest_column / full_heat
+}
 
 pub fn updraft_speed(heat: Heat) -> Int { heat * fastest_updraft / full_heat }
 

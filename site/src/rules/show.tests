@@ -5,6 +5,10 @@ fn pass(edit show: Show, seconds: Int) {
   for _ in 0..seconds * sun.ticks_per_second { show.advance() }
 }
 
+fn motes_near(show: Show, spot: Spot) -> Int {
+  show.troupe.loose.count(mote => mote.at.below().distance_to(spot) < 170.0)
+}
+
 test "the day opens with all the dust on the floor" {
   expect Show().troupe.census() == Census { fallen: 1000, aloft: 0, seated: 0 }
   expect Hoop.all.all(hoop => Show().troupe.act(hoop).hoop == hoop)
@@ -39,8 +43,20 @@ test "a stroll brings the troupe along, and a run leaves it behind" {
   pass(edit show, 9)
   show.send_cat(goal, pace)
   while show.cat.at != goal { show.advance() }
-  near = show.troupe.loose.count(mote => mote.at.below().distance_to(goal) < 170.0)
+  near = motes_near(show, goal)
   expect if pace == :stroll { near > 300 } else { near < 100 }
+}
+
+test "dust in the farthest corners can be gathered" {
+  corner = Spot { x: each(-620.0, 620.0), z: each(0.0, 520.0) }
+  var show = Show()
+  expect motes_near(show, corner) > 0
+  pass(edit show, 9)
+  show.send_cat(corner, :stroll)
+  pass(edit show, 9)
+  show.send_cat(Spot { x: 0.0, z: 270.0 }, :stroll)
+  pass(edit show, 6)
+  expect motes_near(show, corner) == 0
 }
 
 test "night falls after four minutes" {

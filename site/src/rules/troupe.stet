@@ -68,6 +68,10 @@ pub fn Troupe.census(self) -> Census {
 pub fn Troupe.advance(edit self, cat: Cat, tick: Int, is_open: Bool) {
   claim if not is_open { identical(@acts, old @acts) }
 
+  // No hoop ever loses a performer.
+  claim @acts.size == old @acts.size
+  claim every index in 0..@acts.size { @acts[index].seated() >= (old @acts)[index].seated() }
+
   for index in reverse 0..@loose.size {
     from = copy @loose[index].at
     @loose[index].drift(cat, F64(tick) * tick_seconds)
