@@ -55,3 +55,8 @@ test "sunset ends an unfinished show, which sets no record, and another day can 
   wait(5s)
   expect tab.texts(role(:timer)) == ["9:12 am"] and tab.count(css(".full")) == 0
 }
+
+test "the show survives a heckler" {
+  set_time_limit(6m)
+  open_small_show().run_random_steps(40)
+}

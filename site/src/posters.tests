@@ -68,3 +68,14 @@ test "the playbill fits the window" {
     expect box.y >= 0.0 and box.y + box.height <= F64(height)
   }
 }
+
+test "leaving the window calls an interval" {
+  set_time_limit(4m)
+  tab = open_basking()
+  tab.hide()
+  wait(1m)
+  tab.show()
+  wait(2s)
+  tab.click("On with the show")
+  expect tab.texts(role(:timer)) == ["9:25 am"]
+}

@@ -36,3 +36,23 @@ test "the cat lies down in the sun, and her fur turns from ash to marmalade" {
   fur = color_at(tab, 378.0, 712.0)
   expect (fur.r, fur.g, fur.b) == (255, 138, 30)
 }
+
+// How many places along a level line have the pale color of dust.
+fn dust_along(tab: BrowserTab, from: F64, y: F64) -> Int {
+  List.filled_by(40, step => color_at(tab, from + F64(step) * 2.0, y)).count(color => color.b > 90)
+}
+
+test "dust is drawn in its drift until the cat passes, and then in the air over her" {
+  set_time_limit(4m)
+  tab = open_show()
+  wait(10s)
+
+  // The drift lies around (912, 650), and the column under the Skillet rises along x = 1022.
+  column_heights = [330.0, 360.0, 390.0, 420.0]
+  expect dust_along(tab, 860.0, 650.0) > 0
+  expect column_heights.sum(y => dust_along(tab, 982.0, y)) == 0
+  tab.press("5")
+  wait(7s)
+  expect dust_along(tab, 860.0, 650.0) == 0
+  expect column_heights.sum(y => dust_along(tab, 982.0, y)) > 0
+}
