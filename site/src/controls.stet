@@ -81,7 +81,7 @@ fn let_go() {
   game.stop_steering()
 }
 
-// A key that's let go in a dialog or in another window is never reported here.
+// A key that's let go in another window is never reported. Leaving this one calls an interval.
 task let_go_between_phases {
   restart on game.phase
 

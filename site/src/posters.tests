@@ -79,3 +79,16 @@ test "leaving the window calls an interval" {
   tab.click("On with the show")
   expect tab.texts(role(:timer)) == ["9:25 am"]
 }
+
+test "an arrow that's held while leaving the window is forgotten" {
+  set_time_limit(4m)
+  tab = open_basking()
+  tab.key_down("right")
+  wait(2s)
+  tab.hide()
+  tab.show()
+  tab.click("On with the show")
+  tab.press("x")
+  wait(1s)
+  expect scene(tab) == "The cat is napping in the shade."
+}
