@@ -32,6 +32,12 @@ pub proof fn more_heat_never_lifts_less(cooler: Heat, warmer: Heat) {
 
 // How far from the cat the air moves at all.
 pub fn reach(cat: Cat) -> F64 {
+  claim 0.0 <= result <= 280.0
+  claim if cat.heat == 0 and cat.errand is none { result == 0.0 }
+
+  // All of the column moves, unless she's lying down with under 3% of her heat.
+  claim if cat.heat >= 36 or cat.errand is not none { result >= 46.0 }
+
   match cat.posture() {
     :running => scatter_reach
     :strolling => 110.0 + 170.0 * cat.warmth().sqrt()
@@ -39,14 +45,20 @@ pub fn reach(cat: Cat) -> F64 {
   }
 }
 
-pub fn is_in_column(cat: Cat, at: Point) -> Bool {
+// Where the claims say that the air rises. It has figures of its own, and is kept apart from
+// `is_in_column`, so that one slip can't change both.
+pub spec fn is_in_updraft(cat: Cat, at: Point) -> Bool {
+  room.is_within(at, 46.0, cat.at) and at.y < F64(cat.heat * 7 / 12)
+}
+
+fn is_in_column(cat: Cat, at: Point) -> Bool {
   at.below().distance_to(cat.at) < column_radius and at.y < F64(column_height(cat.heat))
 }
 
 // The wind that a mote feels. What the cat is doing steers it sideways, but only her heat lifts it.
 pub fn wind(cat: Cat, at: Point, flair: Flair, seconds: F64) -> Point {
   // The updraft matches her heat, whatever she's doing, and air rises nowhere else.
-  claim if is_in_column(cat, at) { result.y == F64(cat.heat / 4) } else { result.y <= 0.0 }
+  claim result.y == F64(if is_in_updraft(cat, at) { cat.heat / 4 } else { -(cat.heat / 12) })
   claim if cat.heat == 0 { result.y <= 0.0 }
 
   breeze = match cat.posture() {

@@ -63,6 +63,13 @@ pub fn Point.toward(self, other: Point, share: F64) -> Point {
   @times(1.0 - share).plus(other.times(share))
 }
 
+// Whether a point is over the disc of this radius on the floor. The claims measure with this, so
+// that they don't lean on the code's own `distance_to`.
+pub spec fn is_within(at: Point, radius: F64, center: Spot) -> Bool {
+  (across, forward) = (at.x - center.x, at.z - center.z)
+  (across * across + forward * forward).sqrt() < radius
+}
+
 pub fn Point.is_indoors(self) -> Bool { @below().is_indoors() and 0.0 <= @y <= ceiling }
 
 pub fn Point.kept_indoors(self) -> Point {
