@@ -13,8 +13,9 @@ const inflow_height = 45.0
 
 pub const scatter_reach = 190.0
 
-// What makes one mote fly differently from the next. Each part is from 0 to 1.
+// What makes one mote fly differently from the next.
 pub data Flair { phase: F64, spread: F64, daring: F64 }
+  where 0.0 <= phase <= 1.0 and 0.0 <= spread <= 1.0 and 0.0 <= daring <= 1.0
 
 pub fn column_height(heat: Heat) -> Int {
   claim result == heat * 7 / 12

@@ -16,6 +16,7 @@ pub type Mote {
 }
   // A mote never leaves the kitchen.
   claim @at.is_indoors()
+  claim -200.0 <= @velocity.y <= 381.0
 
 pub fn Mote.new(at: Spot, flair: Flair) -> Mote {
   Mote { at: at.raised(0.0).kept_indoors(), flair }
@@ -27,14 +28,34 @@ pub fn Mote.is_stirred_by(self, cat: Cat) -> Bool {
   @at.below().distance_to(cat.at) < air.reach(cat)
 }
 
+// Whether a mote in the air, a tick later, should be climbing at this speed. In the column its
+// climb closes on the updraft that her heat makes, less its own weight. Anywhere else it's sinking
+// or slowing down, as it is when she has under 3% of her heat, which can't hold up the lightest
+// mote.
+pub spec fn is_due_to_climb(mote: Mote, cat: Cat, climb: F64) -> Bool {
+  if air.is_in_updraft(cat, mote.at) and cat.heat >= 36 {
+    steady_climb = F64(cat.heat / 4) - (85.0 - 60.0 * mote.flair.daring)
+    (climb - (0.89 * mote.velocity.y + 0.11 * steady_climb)).abs() <= 1e-9
+  } else {
+    climb <= 0.96 * max(mote.velocity.y, 0.0) - 0.9
+  }
+}
+
 pub fn Mote.drift(edit self, cat: Cat, seconds: F64) {
   // A fallen mote waits where it is until the cat comes near.
   claim if old @is_fallen() and not old @is_stirred_by(cat) { identical(@at, old @at) }
 
+  // A mote in the air climbs as her heat says, unless the floor or the ceiling stops it.
+  claim if old @at.y > 0.0 { is_due_to_climb(old self, cat, @velocity.y) }
+  claim @at.y == (old @at.y + @velocity.y * (1.0 / 60.0)).clamp(0.0, 760.0)
+
   // The daring ones are the lightest, so a crowd strings out as it climbs.
   falling = Point { y: -85.0 + 60.0 * @flair.daring }
   if @is_stirred_by(cat) {
-    @velocity = @velocity.toward(air.wind(cat, @at, @flair, seconds).plus(falling), grip)
+    wind = air.wind(cat, @at, @flair, seconds)
+    prove -100.0 <= wind.y <= 300.0
+    prove wind.y <= 8.0 or (air.is_in_updraft(cat, @at) and cat.heat >= 36)
+    @velocity = @velocity.toward(wind.plus(falling), grip)
     if @is_fallen() { @velocity.y = max(@velocity.y, tumble(cat, @flair)) }
   } else if @is_fallen() {
     @velocity = Point {}
@@ -43,11 +64,14 @@ pub fn Mote.drift(edit self, cat: Cat, seconds: F64) {
     @velocity = @velocity.toward(falling, grip_in_still_air)
   }
 
+  prove -200.0 <= @velocity.y <= 381.0
   @at = @at.plus(@velocity.times(tick_seconds)).kept_indoors()
 }
 
 // Moving paws bounce dust off the floor at this speed, which takes it no higher than the cat's hat.
 fn tumble(cat: Cat, flair: Flair) -> F64 {
+  claim 0.0 <= result <= 381.0
+
   match cat.posture() {
     :running => 180.0 + 200.0 * flair.spread
     :strolling => 120.0 + 260.0 * flair.daring
