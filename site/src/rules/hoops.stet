@@ -23,7 +23,12 @@ pub fn Hoop.mark(self) -> Spot { Spot { x: @x, z: @z } }
 pub fn Hoop.center(self) -> Point { @mark().raised(F64(@height)) }
 
 // The least percentage of the cat's full heat whose column rises past the hoop.
-pub fn Hoop.warmth_needed(self) -> Int { @height * 100 / air.column_height(full_heat) + 1 }
+pub fn Hoop.warmth_needed(self) -> Int {
+  // Each percent of her heat adds 7 to the column.
+  claim (result - 1) * 7 <= @height < result * 7
+
+  @height * 100 / air.column_height(full_heat) + 1
+}
 
 pub fn Hoop.is_in_reach_of(self, cat: Cat) -> Bool {
   claim if result { air.column_height(cat.heat) > @height }
@@ -37,8 +42,17 @@ pub fn above(spot: Spot) -> Hoop? {
   Hoop.all.first_where(hoop => hoop.mark().distance_to(spot) < radius)
 }
 
+// What the claims mean by rising through a hoop: from under it to over it, and inside its rim. It
+// has figures of its own, and is kept apart from `is_threaded`, so that one slip can't change both.
+pub spec fn rises_through(hoop: Hoop, from: Point, to: Point) -> Bool {
+  is_inside_rim = room.is_within(to, 44.0, Spot { x: hoop.x, z: hoop.z })
+  is_inside_rim and from.y < F64(hoop.height) and to.y >= F64(hoop.height)
+}
+
 // Whether a mote that moves between these points in one tick has risen through the hoop.
 pub fn Hoop.is_threaded(self, from: Point, to: Point) -> Bool {
+  claim result == rises_through(self, from, to)
+
   from.y < F64(@height) <= to.y and to.below().distance_to(@mark()) < radius
 }
 

@@ -41,13 +41,28 @@ pub spec fn is_due_to_climb(mote: Mote, cat: Cat, climb: F64) -> Bool {
   }
 }
 
+// Whether a mote is on the floor, and the cat is over 280 away or is lying down cold.
+pub spec fn is_out_of_reach(mote: Mote, cat: Cat) -> Bool {
+  is_air_still = cat.heat == 0 and cat.errand is none
+  mote.at.y == 0.0 and (is_air_still or not room.is_within(mote.at, 280.0, cat.at))
+}
+
+// A mote at this height and rate of climb can't coast higher than this.
+pub spec fn crest(height: F64, climb: F64) -> F64 { height + 0.4 * max(climb, 0.0) }
+
 pub fn Mote.drift(edit self, cat: Cat, seconds: F64) {
   // A fallen mote waits where it is until the cat comes near.
   claim if old @is_fallen() and not old @is_stirred_by(cat) { identical(@at, old @at) }
+  claim if is_out_of_reach(old self, cat) { identical(@at, old @at) }
 
   // A mote in the air climbs as her heat says, unless the floor or the ceiling stops it.
   claim if old @at.y > 0.0 { is_due_to_climb(old self, cat, @velocity.y) }
   claim @at.y == (old @at.y + @velocity.y * (1.0 / 60.0)).clamp(0.0, 760.0)
+
+  // Without heat, nothing that she does can send a mote near the lowest hoop, which is 230 high.
+  claim if cat.heat == 0 {
+    crest(@at.y, @velocity.y) <= max(crest(old @at.y, old @velocity.y), 160.0)
+  }
 
   // The daring ones are the lightest, so a crowd strings out as it climbs.
   falling = Point { y: -85.0 + 60.0 * @flair.daring }
@@ -65,6 +80,7 @@ pub fn Mote.drift(edit self, cat: Cat, seconds: F64) {
   }
 
   prove -200.0 <= @velocity.y <= 381.0
+  proof coasts_no_higher(@at.y, old @velocity.y, @velocity.y)
   @at = @at.plus(@velocity.times(tick_seconds)).kept_indoors()
 }
 
@@ -76,5 +92,15 @@ fn tumble(cat: Cat, flair: Flair) -> F64 {
     :running => 180.0 + 200.0 * flair.spread
     :strolling => 120.0 + 260.0 * flair.daring
     :settling | :napping => 0.0
+  }
+}
+
+proof fn coasts_no_higher(height: F64, climb: F64, next_climb: F64) {
+  require 0.0 <= height <= 760.0, -200.0 <= climb <= 381.0, -200.0 <= next_climb <= 381.0
+
+  spec next_crest = crest((height + next_climb * (1.0 / 60.0)).clamp(0.0, 760.0), next_climb)
+  claim if height == 0.0 { next_crest <= 160.0 }
+  claim if next_climb <= 0.96 * max(climb, 0.0) - 0.9 {
+    next_crest <= max(crest(height, climb), 160.0)
   }
 }

@@ -70,3 +70,28 @@ test "a mote falls as the cat cools, waits, and can be lifted again" (traits: Tr
   expect fly(edit mote, edit cat, 300, time: sun.sunset) == 0.0 and mote.at == landed
   expect fly(edit mote, edit cat, 900) > 420.0
 }
+
+// She isn't advanced while the mote flies, so her heat stays as it is.
+test "a mote rides to about the top of the column, whatever its height" (traits: Traits) {
+  (heat, top) = each((420, 245.0), (600, 350.0), (900, 525.0), (1200, 700.0))
+  var cat = warm_cat(), mote = mote_at(20.0, traits), highest = 0.0
+  while cat.heat > heat { cat.advance(sun.sunset) }
+
+  for tick in 0..900 {
+    mote.drift(cat, F64(tick) * tick_seconds)
+    highest = max(highest, mote.at.y)
+  }
+
+  expect 0.84 * top < highest < top + 25.0
+}
+
+// The lightest sinks at 25 a second, so it takes a little over 30 seconds from the ceiling.
+test "a mote that's left in the air sinks to the floor" (traits: Traits) {
+  var cat = warm_cat(), mote = mote_at(20.0, traits)
+  expect fly(edit mote, edit cat, 150) > 500.0
+  var absent = Cat(Spot { x: -600.0, z: 20.0 })
+  _ = fly(edit mote, edit absent, 120)
+  expect mote.at.y > 300.0
+  _ = fly(edit mote, edit absent, 1860)
+  expect mote.at.y == 0.0
+}

@@ -33,6 +33,8 @@ pub type Troupe { pub readonly loose: List<Mote>, pub readonly acts: List<Act> }
   claim @loose.size + @acts.sum(act => act.seated()) == 1000
   // The hoops never have more seats than there are motes.
   claim @acts.sum(act => act.hoop.seats) <= 1000
+  // There's one act for each of the seven hoops, in their order.
+  claim @acts.size == 7 and every index in 0..7 { Int(@acts[index].hoop) == index }
 
 pub fn Troupe.new(seed: Int) -> Troupe {
   var rng = random.new(seed), loose = List<Mote>()
@@ -51,7 +53,11 @@ fn settled_mote(edit rng: Rng) -> Mote {
   Mote(spot, Flair { phase: rng.float(), spread: rng.float(), daring: rng.float() })
 }
 
-pub fn Troupe.act(self, hoop: Hoop) -> read Act { @acts[Int(hoop)] }
+pub fn Troupe.act(self, hoop: Hoop) -> read Act {
+  claim result.hoop == hoop
+
+  @acts[Int(hoop)]
+}
 
 pub fn Troupe.hoops_filled(self) -> Int { @acts.count(act => act.is_full()) }
 
@@ -59,6 +65,8 @@ pub data Census { fallen: Int, aloft: Int, seated: Int }
 
 pub fn Troupe.census(self) -> Census {
   claim result.fallen + result.aloft + result.seated == 1000
+  claim result.fallen == @loose.count(mote => mote.at.y == 0.0)
+  claim result.seated == 1000 - @loose.size
 
   fallen = @loose.count(mote => mote.is_fallen())
   Census { fallen, aloft: @loose.size - fallen, seated: @acts.sum(act => act.seated()) }
