@@ -72,6 +72,22 @@ pub fn Troupe.census(self) -> Census {
   Census { fallen, aloft: @loose.size - fallen, seated: @acts.sum(act => act.seated()) }
 }
 
+// A mote as its own flight leaves it after this tick. Only the claims use this.
+pub fn drifted(mote: Mote, cat: Cat, tick: Int) -> Mote {
+  var next = copy mote
+  next.drift(cat, F64(tick) * tick_seconds)
+  next
+}
+
+pub spec fn earns_seat(mote: Mote, hoop: Hoop, cat: Cat, tick: Int) -> Bool {
+  hoops.rises_through(hoop, mote.at, drifted(mote, cat, tick).at)
+}
+
+pub spec fn is_accounted_for(mote: Mote, loose: [Mote], cat: Cat, tick: Int) -> Bool {
+  (any hoop: Hoop { earns_seat(mote, hoop, cat, tick) })
+    or any kept in loose { identical(kept, drifted(mote, cat, tick)) }
+}
+
 // Moves every loose mote. While `is_open`, one that rises through a hoop takes a seat there.
 pub fn Troupe.advance(edit self, cat: Cat, tick: Int, is_open: Bool) {
   claim if not is_open { identical(@acts, old @acts) }
@@ -80,9 +96,30 @@ pub fn Troupe.advance(edit self, cat: Cat, tick: Int, is_open: Bool) {
   claim @acts.size == old @acts.size
   claim every index in 0..@acts.size { @acts[index].seated() >= (old @acts)[index].seated() }
 
+  // A hoop is left as it was unless a mote rises through it.
+  claim every place in 0..7 {
+    identical(@acts[place], (old @acts)[place])
+      or any mote in old @loose { earns_seat(mote, @acts[place].hoop, cat, tick) }
+  }
+
+  // A mote that rises through no hoop is still loose, just where its own flight took it.
+  claim every mote in old @loose { is_accounted_for(mote, @loose, cat, tick) }
+
   for index in reverse 0..@loose.size {
+    invariant index <= @loose.size
+    invariant every waiting in 0..index { identical(@loose[waiting], (old @loose)[waiting]) }
+    invariant every done in index..(old @loose).size {
+      is_accounted_for((old @loose)[done], @loose[index..], cat, tick)
+    }
+
+    invariant every place in 0..7 {
+      identical(@acts[place], (old @acts)[place])
+        or any mote in old @loose { earns_seat(mote, @acts[place].hoop, cat, tick) }
+    }
+
     from = copy @loose[index].at
     @loose[index].drift(cat, F64(tick) * tick_seconds)
+    prove identical(@loose[index], drifted((old @loose)[index], cat, tick))
     if not is_open or @loose[index].is_fallen() { continue }
 
     to = @loose[index].at
