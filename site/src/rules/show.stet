@@ -17,10 +17,15 @@ pub type Show {
   pub readonly time: Time = 0,
   pub readonly ticks: Int = 0,
 }
+  // The page can change a show only by its methods, so these cover any order that's added later.
+  claim every method {
+    if @cat.heat > old @cat.heat { sun.shines_on(@cat.at, @time) }
+  }
+  claim every method except [advance] { identical(@troupe, old @troupe) and @time == old @time }
 
 // The cat makes her own entrance, from the wings into the sun.
 pub fn Show.new(seed: Int = house_seed) -> Show {
-  claim result.cat.heat == 0
+  claim result.cat.heat == 0 and result.time == 0
 
   var cat = Cat(wings)
   cat.send(sun.center(0), :stroll)
@@ -28,6 +33,10 @@ pub fn Show.new(seed: Int = house_seed) -> Show {
 }
 
 pub fn Show.outcome(self) -> Outcome? {
+  spec is_won = every act in @troupe.acts { act.arrivals.size == act.hoop.seats }
+  claim (result == :triumph) == is_won
+  claim (result == :nightfall) == (@time == sunset and not is_won)
+
   if @troupe.acts.all(act => act.is_full()) { return :triumph }
   if @time == sunset { :nightfall } else { none }
 }
@@ -54,6 +63,14 @@ pub fn Show.advance(edit self) {
 
   // A result, once reached, stands.
   claim if old @outcome() is not none { @outcome() == old @outcome() and @time == old @time }
+
+  // Until then the sun moves on, a tick at a time.
+  claim if old @outcome() is none { @time == old @time + 1 }
+
+  // The motes ride the air of the cat as she is now.
+  claim every mote in old @troupe.loose {
+    troupe.is_accounted_for(mote, @troupe.loose, @cat, @ticks)
+  }
 
   is_open = @outcome() is none
   @ticks += 1

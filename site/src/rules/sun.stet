@@ -34,6 +34,13 @@ pub fn patch_spot(time: Time, across: F64, forward: F64) -> Spot {
 pub fn shines_on(spot: Spot, time: Time) -> Bool {
   claim if time == sunset { not result }
 
+  // The patch is 270 wide and 200 deep, and its slant swings evenly through the day.
+  spec aside = (spot.x - (F64(time) / 7200.0 - 1.0) * 1.35 * spot.z).abs()
+  claim if result { 170.0 <= spot.z <= 370.0 }
+  claim if spot.is_indoors() and 170.0 <= spot.z <= 370.0 and time < sunset {
+    if result { aside < 135.001 } else { aside > 134.999 }
+  }
+
   is_in_lane = far_edge <= spot.z <= near_edge
   time < sunset and is_in_lane and (spot.x - middle_at(time, spot.z)).abs() <= half_breadth
 }
