@@ -29,6 +29,8 @@ pub fn draw_light(pen: Pen, act: Act, tick: Int) {
 }
 
 pub fn draw_performers(pen: Pen, act: Act, tick: Int) {
+  claim dust.trace_dot.calls.size == act.seated()
+
   unfurled = unfurling(act, tick)
   places = List.filled_by(act.seated(), seat => {
     offset = on_rim(act, seat, tick).toward(in_chandelier(act, seat, tick), unfurled)

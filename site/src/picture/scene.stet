@@ -31,6 +31,10 @@ fn fitted_pen(canvas: HTMLCanvasElement, rows: Int) -> Pen? {
 }
 
 pub fn Scene.draw(self, show: Show) {
+  // No mote is lost from the picture: each loose one gets a speck, and each seated one a bead.
+  claim dust.speck.calls.size == show.troupe.loose.size
+  claim dust.trace_dot.calls.size == show.troupe.acts.sum(act => act.seated())
+
   @pen.draw_image(@backdrop, 0, 0, lens.width, lens.height)
   daylight.draw(@pen, show.time)
   for act in show.troupe.acts { rigging.draw_mark(@pen, act) }
