@@ -1,4 +1,7 @@
 import test_tabs { BrowserTab, TestColor, css, open_tab, wait }
+import ./picture/lens { Pixel }
+import ./rules/hoops { Hoop }
+import ./rules/show { Show }
 
 // The color at a place in the 1600 by 900 picture, whatever size the canvas is.
 pub fn color_at(tab: BrowserTab, x: F64, y: F64) -> TestColor {
@@ -33,3 +36,37 @@ pub fn open_basking() -> BrowserTab {
   wait(10s)
   tab
 }
+
+// The same day, played on the page and in a Show of the test's own. The day has no chance in it, so
+// that show says where each thing ought to be on the canvas.
+pub data Twins { tab: BrowserTab, show: Show, scale: F64 = 1.0 }
+
+// A small window and few frames make a day quicker to play.
+pub fn Twins.new() -> Twins {
+  tab = open_show(frame_rate: 2)
+  tab.resize(700, 400)
+  Twins { tab, show: Show() }
+}
+
+pub fn Twins.pass(edit self, seconds: Int) {
+  wait(1s * seconds)
+  for _ in 0..seconds * 60 { @show.advance() }
+}
+
+pub fn Twins.stroll_to(edit self, hoop: Hoop) {
+  @tab.press("{hoop.number()}")
+  @show.send_cat(hoop.mark(), :stroll)
+}
+
+// From the next frame on, the canvas is so large that the smallest speck covers a whole pixel.
+pub fn Twins.enlarge(edit self) {
+  @tab.resize(1280, 800, pixel_ratio: 2.0)
+  @scale = @tab.bounding_box(css("canvas")).width / lens.width
+}
+
+pub fn Twins.color_at(self, pixel: Pixel) -> TestColor {
+  @tab.color_at(css("canvas"), pixel.x * @scale, pixel.y * @scale)
+}
+
+// Dust is paler than the walls, the floor and the sunlight.
+pub fn Twins.is_pale_at(self, pixel: Pixel) -> Bool { @color_at(pixel).b >= 120 }
