@@ -2,6 +2,7 @@ import test_tabs { BrowserTab, TestColor, css, open_tab, wait }
 import ./picture/lens { Pixel }
 import ./rules/hoops { Hoop }
 import ./rules/show { Show }
+import ./rules/sun
 
 // The color at a place in the 1600 by 900 picture, whatever size the canvas is.
 pub fn color_at(tab: BrowserTab, x: F64, y: F64) -> TestColor {
@@ -51,11 +52,19 @@ pub fn Twins.new() -> Twins {
 pub fn Twins.pass(edit self, seconds: Int) {
   wait(1s * seconds)
   for _ in 0..seconds * 60 { @show.advance() }
+
+  // This ends a test that's waiting for something that never comes.
+  expect @show.outcome() != :nightfall
 }
 
 pub fn Twins.stroll_to(edit self, hoop: Hoop) {
   @tab.press("{hoop.number()}")
   @show.send_cat(hoop.mark(), :stroll)
+}
+
+pub fn Twins.stroll_to_sun(edit self) {
+  @tab.press("b")
+  @show.send_cat(sun.center(@show.time), :stroll)
 }
 
 // From the next frame on, the canvas is so large that the smallest speck covers a whole pixel.

@@ -1,13 +1,22 @@
+import test_tabs { css }
+import ../helpers { Twins }
+import ../rules/cat { full_heat }
+import ../rules/hoops { Hoop }
 import ../rules/show { Show }
 import ../rules/understudy { Understudy }
 
-test "every seated mote has a place of its own, on the rim and in the chandelier" {
+fn triumph() -> Show {
   var show = Show(), understudy = Understudy.basking
   while show.outcome() is none {
     understudy.direct(edit show)
     show.advance()
   }
 
+  show
+}
+
+test "every seated mote has a place of its own, on the rim and in the chandelier" {
+  show = triumph()
   tick = show.ticks + 100
   for act in show.troupe.acts {
     for seat in 0..act.seated() {
@@ -18,4 +27,82 @@ test "every seated mote has a place of its own, on the rim and in the chandelier
       }
     }
   }
+}
+
+test "a chandelier hangs about its hoop, and wheels" {
+  show = triumph()
+  for act in show.troupe.acts {
+    for seat in 0..act.seated() {
+      place = in_chandelier(act, seat, show.ticks)
+      from_axis = place.below().length()
+      expect from_axis < 81.0 and -93.0 < place.y < 14.0
+
+      // In a second it turns by about a seventh.
+      moved = in_chandelier(act, seat, show.ticks + 60).below().distance_to(place.below())
+      expect 0.8 * from_axis < moved < 0.9 * from_axis
+    }
+  }
+}
+
+fn is_drawn(twins: Twins, act: Act, offset: Point) -> Bool {
+  twins.is_pale_at(lens.project(act.hoop.center().plus(offset)))
+}
+
+test "a hoop that's filling shows each of its performers on its rim" with test_tabs {
+  set_time_limit(4m)
+  var twins = Twins()
+  twins.pass(10)
+  twins.stroll_to(:kettle)
+  twins.enlarge()
+  while twins.show.troupe.act(:kettle).seated() < 20 { twins.pass(1) }
+
+  act = twins.show.troupe.act(:kettle)
+  expect not act.is_full()
+  for seat in 0..act.seated() {
+    expect is_drawn(twins, act, on_rim(act, seat, twins.show.ticks))
+  }
+}
+
+fn fill(edit twins: Twins, hoop: Hoop) {
+  while not twins.show.troupe.act(hoop).is_full() {
+    twins.stroll_to_sun()
+    while twins.show.cat.heat < full_heat { twins.pass(1) }
+
+    twins.stroll_to(hoop)
+    while hoop.is_in_reach_of(twins.show.cat) and not twins.show.troupe.act(hoop).is_full() {
+      twins.pass(1)
+    }
+  }
+}
+
+test "a triumph shows all 800 performers, in seven chandeliers" with test_tabs {
+  set_time_limit(6m)
+  var twins = Twins()
+  for hoop in Hoop.all { fill(edit twins, hoop) }
+
+  twins.pass(4)
+  expect twins.tab.texts(css("h2")) == ["A Triumph!"]
+  twins.enlarge()
+  twins.pass(1)
+  for act in twins.show.troupe.acts {
+    performers = performers_in_view(act, twins.show.ticks)
+    expect performers.size >= act.hoop.seats - 10
+    for place in performers { expect twins.is_pale_at(place) }
+  }
+}
+
+// Where each performer has something pale: an acrobat's head for the first ten, and a bead for the
+// rest. It leaves out the few that are behind an acrobat's gold costume.
+fn performers_in_view(act: Act, tick: Int) -> List<Pixel> {
+  var places = List.filled_by(
+    act.hoop.seats,
+    seat => lens.project(act.hoop.center().plus(in_chandelier(act, seat, tick))),
+  )
+  waists = List.filled_by(10, seat => places[seat])
+  for seat, waist in waists {
+    (neck, turn) = (8.0 * waist.scale, F64(tick) / 22.0 + F64(seat))
+    places[seat] = Pixel { x: waist.x + neck * turn.sin(), y: waist.y - neck * turn.cos() }
+  }
+
+  places.filter(place => waists.all(waist => (place.x - waist.x).hypot(place.y - waist.y) > 6.0))
 }
