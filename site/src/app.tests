@@ -1,6 +1,7 @@
 // Whole days, played from the first poster to the last.
 import test_tabs { BrowserTab, becomes_true, css, role, wait }
 import ./helpers { open_show, scene }
+import ./rules/show { Show }
 
 with test_tabs
 
@@ -59,4 +60,18 @@ test "sunset ends an unfinished show, which sets no record, and another day can 
 test "the show survives a heckler" {
   set_time_limit(6m)
   open_small_show().run_random_steps(40)
+}
+
+// The understudy's win speaks for every player only if their screens all get its day.
+test "the day is the same on a slow screen and a fast one" {
+  set_time_limit(4m)
+  tab = open_show(frame_rate: each(5, 60, 125))
+  tab.resize(700, 400)
+  wait(4s)
+  var show = Show()
+  for _ in 0..240 { show.advance() }
+
+  census = show.troupe.census()
+  expect tab.texts(css(".census b")) == ["{census.fallen}", "{census.aloft}", "0"]
+  expect tab.is_visible("Warmth {show.cat.warmth_percent()}%")
 }
