@@ -16,6 +16,7 @@ pub type Mote {
 }
   // A mote never leaves the kitchen.
   claim @at.is_indoors()
+  // The proofs about its flight need a limit on its speed, to keep the rounding small.
   claim -200.0 <= @velocity.y <= 381.0
 
 pub fn Mote.new(at: Spot, flair: Flair) -> Mote {

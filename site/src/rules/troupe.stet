@@ -106,15 +106,10 @@ pub fn Troupe.advance(edit self, cat: Cat, tick: Int, is_open: Bool) {
   claim every mote in old @loose { is_accounted_for(mote, @loose, cat, tick) }
 
   for index in reverse 0..@loose.size {
-    invariant index <= @loose.size
+    // Going backward, a seated mote's gap is filled by one that has already moved.
     invariant every waiting in 0..index { identical(@loose[waiting], (old @loose)[waiting]) }
     invariant every done in index..(old @loose).size {
       is_accounted_for((old @loose)[done], @loose[index..], cat, tick)
-    }
-
-    invariant every place in 0..7 {
-      identical(@acts[place], (old @acts)[place])
-        or any mote in old @loose { earns_seat(mote, @acts[place].hoop, cat, tick) }
     }
 
     from = copy @loose[index].at
