@@ -25,32 +25,55 @@ It's written in Stet, whose pages are experimental, and it has been tried only i
 
 ## The rules that it keeps
 
-**The cat gains heat only in sunlight.** It's proved that she starts cold, that her heat rises only
-where the sun is shining, that basking always warms her until she's fully hot, and that shade always
-cools her until she's cold. It's also proved that the sun never reaches the middle of a hoop's ring.
-That the sun shines just where its patch is drawn is only tested.
+The proofs are about the simulation, a tick at a time, and about which things a frame draws. None
+says what reaches the screen. For that, page tests play a day in step with a show of their own, and
+look for each thing on the canvas. Lengths below are the kitchen's, in which the cat is 130 long.
 
-**The updraft always matches that heat.** It's proved that the column's height and its upward speed
-are fixed shares of her heat, rounded down, whatever she's doing, and that air rises nowhere else. How
-motes ride that air is only tested: they rise over a warm cat, trail a strolling one and scatter from
-a running one. Her paws also bounce them a little, and it's tested that this falls short of any hoop.
+**The cat gains heat only in sunlight.**
+- Proved: she starts cold, and nothing that can be done to a show raises her heat unless the sun is
+  shining on her. Napping there warms her until she's fully hot, and shade cools her until she's cold.
+  The sun shines on one patch of 270 by 200, never on the middle of a hoop's ring, and not after sunset.
+- Only tested: that she naps once she stops, and that the patch is drawn where the sun shines. Its
+  drawn edges are checked at one time of day, and its place at three.
 
-**No mote is ever lost.** It's proved that the loose motes and those in hoops always come to a
-thousand, that a loose one is always inside the kitchen, and that no hoop loses a performer or takes
-too many. That they're drawn is only tested, on samples.
+**The updraft always matches that heat.**
+- Proved: the column's height and its upward speed are fixed shares of her heat, rounded down, whatever
+  she's doing, and air rises nowhere else. An airborne mote in the column closes on that speed, less its
+  own weight. Elsewhere it's sinking or slowing down, as it is when she has under 3% of her heat, which
+  couldn't hold one up. A cold cat's paws send none above 160, and the lowest hoop is at 230. The wisps
+  that show the column are given its foot and its top as their ends.
+- Only tested: how motes leave the floor, that they ride to about the column's top, and all that they
+  do sideways, such as trailing a stroll and scattering from a run. So is where the painted wisps stop,
+  at three heats.
 
-**Fallen motes wait to be gathered.** It's proved that a mote on the floor doesn't drift until the
-cat's air reaches it. Gathering it again, even from a corner, is only tested.
+**No mote is ever lost.**
+- Proved: the loose motes and those in hoops always come to a thousand, and a loose one is always inside
+  the kitchen. A mote stays loose unless it rises through a hoop, from below and inside the rim, and a
+  hoop gains nobody unless a mote does that. No hoop loses a performer or takes too many. Each frame
+  draws as many specks as there are loose motes, and as many beads as there are seated ones.
+- Only tested: that a hoop seats every mote that rises through it until it's full, on each tick of one
+  day. So is that the specks and beads show in their places, on a rim and in all seven chandeliers, and
+  that those wheel. The cat, the chairs and the acrobats hide the few that are behind them.
 
-**Every hoop can be filled before sunset.** This is tested, by playing. Every day starts from the same
-kitchen and has no chance in it, and a scripted understudy, who can only send the cat strolling, fills
-all seven in under half of it. A page test does it with the keys. Other tests win after a minute of
-random mischief, and fill any one hoop in the last ninety seconds. You can still run out of day. What's
-proved is just that there are motes enough for every seat, that a fully warm cat's column rises past
-every hoop, and that a result stands once it's reached.
+**Fallen motes wait to be gathered.**
+- Proved: a mote on the floor stays just where it is until the cat's air reaches it. That air goes no
+  farther than 280, and is still when she's lying down cold.
+- Only tested: that a mote left in the air comes down, and that it can be gathered again, even from a
+  corner.
 
-The controls, the figures, the posters and the record are only tested. The sound's switch is tested,
-but nothing checks how the band sounds.
+**Every hoop can be filled before sunset.**
+- This is tested, by playing. Every day starts from the same kitchen and has no chance in it, and a
+  scripted understudy, who can only send the cat strolling, fills all seven in under half of it. Page
+  tests do it with the keys, and see the day begin alike at three frame rates. Other tests win after a
+  minute of random mischief, and fill any one hoop in the last ninety seconds. You can still run out of
+  day.
+- Proved: there are motes enough for every seat, a fully warm cat's column rises past every hoop, and
+  the warmth that a hoop is said to need is the least whole percentage that does. The day is a triumph
+  just when all seven are full, and otherwise ends at sunset. A result stands once it's reached.
+
+The controls, the figures that the page shows, the posters and the record are only tested. The sound's
+switch is tested, but nothing checks how the band sounds. The proofs about flight rely on each mote's
+traits being from 0 to 1, which is checked as it's made.
 
 ## Where things are
 
@@ -60,6 +83,9 @@ All the code is in site/src.
 - picture/ paints a show on the canvas. Start at scene.stet.
 - words/ has the billing, the ringmaster's remarks, the reviews and the poster alphabet.
 - game.stet holds the state and keeps time. The files beside it are the views, the input and the band.
+
+Each `spec fn` in rules/ states a rule with figures of its own, for the claims to hold the code to. So
+a change to the column's size or a hoop's has to be made in both. proofs/ is written by `stet prove`.
 
 The page uses Stet's look, dialog, tooltips, shortcuts and icons. It leaves out the shortcuts' help
 sheet, since most of the help is about the pointer and held keys, which that sheet can't list.
