@@ -88,6 +88,10 @@ class Tab:
         self.send("Page.navigate", url=url)
         self.wait_for(lambda message: message.get("method") == "Page.loadEventFired")
 
+    def resize(self, width, height):
+        screen = {"width": width, "height": height, "deviceScaleFactor": 1, "mobile": False}
+        self.call("Emulation.setDeviceMetricsOverride", **screen)
+
     def run(self, code):
         reply = self.call("Runtime.evaluate", expression=code, awaitPromise=True)
         assert "exceptionDetails" not in reply, reply
@@ -98,7 +102,13 @@ def check(tab):
     # The interval holds the picture still.
     tab.run("click('.playbill button')")
     tab.run("click('[aria-label=\"Interval and help\"]')")
-    assert tab.run("survives(canvas => true)"), "The picture didn't come back."
+
+    # Each canvas is restored in its own time, whether it's on the page or kept aside.
+    for width, height in [(700, 400), (1280, 800)]:
+        tab.resize(width, height)
+        for which in ["true", "canvas.isConnected", "!canvas.isConnected"]:
+            is_same = tab.run(f"survives(canvas => {which})")
+            assert is_same, f"The picture didn't come back: {which}, at {width} by {height}."
 
 
 def main():
