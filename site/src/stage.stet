@@ -41,9 +41,10 @@ fn paint_frames(canvas: HTMLCanvasElement) {
   loop {
     rows = rows_wanted(canvas)
     scene = Scene.on(canvas, rows) else return
-    while rows == rows_wanted(canvas) {
+    loop {
       scene.draw(game.show)
       _ = await Window.next_frame()
+      if rows != rows_wanted(canvas) or scene.is_wiped() { break }
     }
   }
 }

@@ -11,12 +11,12 @@ import ./paint { Pen }
 import ./rigging
 import ./star
 
-pub type Scene { pen: Pen, backdrop: HTMLCanvasElement }
+pub type Scene { pen: Pen, backdrop: Pen }
 
 // Takes over a canvas, and gives it `rows` rows of pixels.
 pub fn Scene.on(canvas: HTMLCanvasElement, rows: Int) -> Scene? {
-  backdrop = document.create_element("canvas")
-  kitchen.draw(try fitted_pen(backdrop, rows))
+  backdrop = try fitted_pen(document.create_element("canvas"), rows)
+  kitchen.draw(backdrop)
   Scene { pen: try fitted_pen(canvas, rows), backdrop }
 }
 
@@ -30,12 +30,15 @@ fn fitted_pen(canvas: HTMLCanvasElement, rows: Int) -> Pen? {
   pen
 }
 
+// A browser wipes a canvas when its graphics driver restarts, and the pen forgets its fitting.
+pub fn Scene.is_wiped(self) -> Bool { @pen.line_cap != :round or @backdrop.line_cap != :round }
+
 pub fn Scene.draw(self, show: Show) {
   // No mote is lost from the picture: each loose one gets a speck, and each seated one a bead.
   claim dust.speck.calls.size == show.troupe.loose.size
   claim dust.trace_dot.calls.size == show.troupe.acts.sum(act => act.seated())
 
-  @pen.draw_image(@backdrop, 0, 0, lens.width, lens.height)
+  @pen.draw_image(@backdrop.canvas, 0, 0, lens.width, lens.height)
   daylight.draw(@pen, show.time)
   for act in show.troupe.acts { rigging.draw_mark(@pen, act) }
 
