@@ -1,4 +1,5 @@
 // The next morning's reviews.
+import ../rules/cat { Errand }
 import ../rules/show { Show }
 import ../rules/sun
 
@@ -21,4 +22,20 @@ pub fn for_show(show: Show) -> Notice {
   }
 
   Notice { headline, summary: "{feat}, in {show.cat.naps.with_noun("nap", "naps")}.", review }
+}
+
+// The show a tick after the cat is given an errand, is stopped, or is left alone. Only the claim
+// below uses this.
+fn a_tick_later(show: Show, errand: Errand?, is_halted: Bool) -> Show {
+  var later = copy show
+  if errand is some(given) { later.send_cat(given.to, given.pace) }
+  if is_halted { later.halt_cat() }
+  later.advance()
+  later
+}
+
+// Once a show is over, not a word of its notice changes, whatever the cat does next.
+pub proof fn a_notice_is_final(show: Show, errand: Errand?, is_halted: Bool) {
+  require show.outcome() is not none
+  claim for_show(a_tick_later(show, errand, is_halted)) == for_show(show)
 }
