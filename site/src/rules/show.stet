@@ -13,8 +13,10 @@ pub type Outcome = triumph | nightfall
 pub type Show {
   pub readonly cat: Cat,
   pub readonly troupe: Troupe,
-  // The time of day stops when the show ends, but the ticks go on, and so does the dust.
+  // The time of day and the count of naps stop when the show ends. The ticks go on, and so do the
+  // cat and the dust.
   pub readonly time: Time = 0,
+  pub readonly naps: Int = 0,
   pub readonly ticks: Int = 0,
 }
   // The page can change a show only by its methods, so these cover any order that's added later.
@@ -64,8 +66,8 @@ pub fn Show.advance(edit self) {
   // A result, once reached, stands.
   claim if old @outcome() is not none { @outcome() == old @outcome() and @time == old @time }
 
-  // Until then the sun moves on, a tick at a time.
-  claim if old @outcome() is none { @time == old @time + 1 }
+  // Until then the sun moves on, a tick at a time, and every nap is counted.
+  claim if old @outcome() is none { @time == old @time + 1 and @naps == @cat.naps }
 
   // The motes ride the air of the cat as she is now.
   claim every mote in old @troupe.loose {
@@ -76,5 +78,6 @@ pub fn Show.advance(edit self) {
   @ticks += 1
   if is_open { @time += 1 }
   @cat.advance(@time)
+  if is_open { @naps = @cat.naps }
   @troupe.advance(@cat, @ticks, is_open)
 }

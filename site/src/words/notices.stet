@@ -21,7 +21,7 @@ pub fn for_show(show: Show) -> Notice {
     "{filled} of 7 hoops filled by sunset"
   }
 
-  Notice { headline, summary: "{feat}, in {show.cat.naps.with_noun("nap", "naps")}.", review }
+  Notice { headline, summary: "{feat}, in {show.naps.with_noun("nap", "naps")}.", review }
 }
 
 // The show a tick after the cat is given an errand, is stopped, or is left alone. Only the claim
