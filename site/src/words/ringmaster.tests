@@ -45,3 +45,11 @@ test "a warm cat who has outrun her troupe is told to gather some dust" {
   show.send_cat(Hoop.high_chair.mark(), :run)
   expect heard(edit show, 3).has("Hardly an acrobat here! Stroll through some dust.")
 }
+
+test "a cat at the edge of a ring isn't told to try a ring" {
+  var show = Show()
+  _ = heard(edit show, 10)
+  show.send_cat(Hoop.kettle.mark().plus(Spot { x: 48.0, z: 0.0 }), :stroll)
+  expect heard(edit show, 10)[1..]
+    == ["Up they go, through the Kettle hoop!", "Bravo! The Kettle is full. Back to the sun!"]
+}
