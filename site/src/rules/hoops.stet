@@ -37,8 +37,18 @@ pub fn Hoop.is_in_reach_of(self, cat: Cat) -> Bool {
   cat.warmth_percent() >= @warmth_needed()
 }
 
-// The hoop that hangs over this place, if one does.
+// What the claims mean by a hoop's ring. A page test looks for its painted edge at this radius.
+spec fn is_on_ring(spot: Spot, hoop: Hoop) -> Bool {
+  room.is_within(Point { x: hoop.x, z: hoop.z }, 52.0, spot)
+}
+
+// The hoop whose ring this place is on, if it's on one.
 pub fn above(spot: Spot) -> Hoop? {
+  claim if result is some(hoop) { is_on_ring(spot, hoop) }
+  claim if result is none {
+    every hoop: Hoop { not is_on_ring(spot, hoop) }
+  }
+
   Hoop.all.first_where(hoop => hoop.mark().distance_to(spot) < radius)
 }
 
