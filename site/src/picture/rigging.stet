@@ -10,7 +10,6 @@ import ./paint { Pen, brass, cream, gold, ink, line, scarlet }
 
 pub const chairs_z = 470.0
 const chairs_x = 610.0
-const mark_radius = 52.0
 const cord_length = 44.0
 
 fn circle(center: Point, radius: F64) -> List<Pixel> {
@@ -24,7 +23,7 @@ pub fn draw_mark(pen: Pen, act: Act) {
   mark = lens.on_floor(act.hoop.mark())
   paint.apart(pen, () => {
     pen.global_alpha = if act.is_full() { 0.35 } else { 0.9 }
-    paint.polygon(pen, circle(act.hoop.mark().raised(0.0), mark_radius))
+    paint.polygon(pen, circle(act.hoop.mark().raised(0.0), hoops.mark_radius))
     pen.fill_style = paint.crimson
     pen.fill()
     paint.stroke(pen, gold, 3)

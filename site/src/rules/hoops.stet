@@ -15,6 +15,7 @@ pub table Hoop | title: Str   | x: F64 | z: F64 | height: Int | seats: Int {
 }
 
 pub const radius = 44.0
+pub const mark_radius = 52.0
 
 pub fn Hoop.number(self) -> Int { Int(self) + 1 }
 
@@ -49,7 +50,7 @@ pub fn above(spot: Spot) -> Hoop? {
     every hoop: Hoop { not is_on_ring(spot, hoop) }
   }
 
-  Hoop.all.first_where(hoop => hoop.mark().distance_to(spot) < radius)
+  Hoop.all.first_where(hoop => hoop.mark().distance_to(spot) < mark_radius)
 }
 
 // What the claims mean by rising through a hoop: from under it to over it, and inside its rim. It
