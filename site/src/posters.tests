@@ -1,5 +1,5 @@
 import test_tabs { becomes_true, css, open_tab, role, wait }
-import ./helpers { open_basking, scene }
+import ./helpers { open_basking, open_show, scene }
 
 with test_tabs
 
@@ -34,6 +34,17 @@ test "the interval stops the day, however it's begun and ended" {
   wait(1s)
   expect tab.texts(role(:timer)) == ["9:27 am"]
   expect scene(tab) == "The cat is napping in the sun."
+}
+
+// A capital that's sent without Shift is what Caps Lock gives.
+test "P ends the interval with Caps Lock on" {
+  set_time_limit(4m)
+  tab = open_show()
+  for is_paused in [true, false] {
+    tab.key_down("P")
+    tab.key_up("P")
+    expect tab.is_visible("The sun has agreed to wait.") == is_paused
+  }
 }
 
 test "an arrow that's let go during the interval doesn't stay held" {
