@@ -47,6 +47,25 @@ test "P ends the interval with Caps Lock on" {
   }
 }
 
+test "a key that's pressed in the interval undoes just what it does in the show" {
+  set_time_limit(4m)
+  tab = open_show()
+  for letter in ["p", "m", "b", "x"] {
+    for modifier in ["", "shift+", "ctrl+", "alt+"] {
+      key = "{modifier}{letter}"
+      tab.press(key)
+      expect tab.is_visible("The sun has agreed to wait.") == (key == "p")
+      expect tab.is_visible("Strike up the band") == (key == "m")
+
+      if key != "p" { tab.click("Interval and help") }
+      tab.press(key)
+      expect tab.is_visible("The sun has agreed to wait.") == (key != "p")
+      if key != "p" { tab.press("escape") }
+      expect tab.is_visible("Silence the band")
+    }
+  }
+}
+
 test "an arrow that's let go during the interval doesn't stay held" {
   set_time_limit(4m)
   tab = open_basking()
