@@ -28,7 +28,7 @@ pub fn key_down(event: KeyEvent) {
   match order {
     :bask(pace) => game.send_cat_to_sun(pace)
     :mute => band.toggle()
-    :pause => game.pause()
+    :pause => if game.phase == :interval { game.resume() } else { game.pause() }
     :perform(hoop) => game.send_cat(hoop.mark(), :stroll)
   }
 }

@@ -1,5 +1,6 @@
 // The posters that go up around the show.
 import widgets/dialog
+import ./commands
 import ./game
 import ./lettering { Lettering }
 import ./rules/sun
@@ -35,12 +36,13 @@ const directions = [
   ("Interval", "Press P. M silences the band."),
 ]
 
+// A key that's pressed in a dialog never reaches the page's own handler.
 pub view Interval() {
   <dialog.Dialog
     class="poster interval"
     aria-label="Interval"
     on.close={game.resume()}
-    on.keydown={if event.key == "p" and not event.repeat { game.resume() }}
+    on.keydown={commands.key_down(event)}
   >
     <h2><Lettering text="Interval"/></h2>
     <p class="starring">"The sun has agreed to wait."</p>
