@@ -122,3 +122,11 @@ test "an arrow that's held while leaving the window is forgotten" {
   wait(1s)
   expect scene(tab) == "The cat is napping in the shade."
 }
+
+test "a double click on the interval's button doesn't wake the cat" {
+  set_time_limit(4m)
+  tab = open_basking()
+  tab.press("p")
+  tab.double_click("On with the show")
+  expect scene(tab) == "The cat is napping in the sun."
+}
