@@ -1,5 +1,5 @@
 // Turns the pointer and the held keys into orders for the cat.
-import ./game
+import ./game { Phase }
 import ./picture/aim
 import ./picture/lens { Pixel }
 import ./rules/cat { Pace }
@@ -20,21 +20,34 @@ table direction_of(code: Str) -> Spot? {
 
 data Lead { pointer: Int, pace: Pace }
 
+// A run of quick presses belongs to the phase in which it began.
+data Press { event: PointerEvent, phase: Phase }
+
 var lead: Lead? = none
-var last_press: PointerEvent? = none
+var last_press: Press? = none
 var held_keys = Map<Text, Spot>()
 
 pub fn press(event: PointerEvent) {
   if event.button != 0 { return }
-  @lead = Lead { pointer: event.id, pace: pace_for(event.shift or is_second_press(event)) }
-  @last_press = event
+  earlier = press_repeated_by(event)
+
+  // The rest of a double click that took down a poster isn't meant for the floor behind it.
+  if earlier is some(first) and first.phase != game.phase { return }
+  @lead = Lead { pointer: event.id, pace: pace_for(event.shift or earlier is not none) }
   drag(event)
 }
 
-fn is_second_press(event: PointerEvent) -> Bool {
-  first = @last_press else return false
-  gap = (event.client_x - first.client_x).hypot(event.client_y - first.client_y)
-  event.time_stamp - first.time_stamp < double_press_ms and gap < double_press_pixels
+// This hears a press anywhere on the page, after `press` has heard one on the picture.
+pub fn note_press(event: PointerEvent) {
+  if event.button != 0 { return }
+  @last_press = Press { event, phase: press_repeated_by(event)?.phase else game.phase }
+}
+
+fn press_repeated_by(event: PointerEvent) -> Press? {
+  last = try @last_press
+  gap = (event.client_x - last.event.client_x).hypot(event.client_y - last.event.client_y)
+  is_quick = event.time_stamp - last.event.time_stamp < double_press_ms
+  if is_quick and gap < double_press_pixels { last } else { none }
 }
 
 pub fn drag(event: PointerEvent) {

@@ -1,6 +1,7 @@
 // The posters that go up around the show.
 import widgets/dialog
 import ./commands
+import ./controls
 import ./game
 import ./lettering { Lettering }
 import ./rules/sun
@@ -36,13 +37,14 @@ const directions = [
   ("Interval", "Press P. M silences the band."),
 ]
 
-// A key that's pressed in a dialog never reaches the page's own handler.
+// A key or a press in a dialog never reaches the page's own handlers.
 pub view Interval() {
   <dialog.Dialog
     class="poster interval"
     aria-label="Interval"
     on.close={game.resume()}
     on.keydown={commands.key_down(event)}
+    on.pointerdown={controls.note_press(event)}
   >
     <h2><Lettering text="Interval"/></h2>
     <p class="starring">"The sun has agreed to wait."</p>

@@ -131,6 +131,24 @@ test "a double click on the interval's button doesn't wake the cat" {
   expect scene(tab) == "The cat is napping in the sun."
 }
 
+test "quick clicks beside the interval's poster only end it, and a later one there sends the cat" {
+  set_time_limit(4m)
+  tab = open_basking()
+  tab.press("p")
+  wait(1s)
+  tab.point_at(css("dialog"), 700.0, 300.0)
+  for _ in 0..3 {
+    tab.pointer_down()
+    tab.pointer_up()
+  }
+
+  expect not tab.is_visible("The sun has agreed to wait.")
+  expect scene(tab) == "The cat is napping in the sun."
+  wait(500ms)
+  tab.pointer_down()
+  expect scene(tab) == "The cat is strolling in the sun."
+}
+
 // What's behind each button depends on the window's size: the floor, a ticket or another button.
 test "a double click that puts up a poster or takes one down does just what a click does" {
   set_time_limit(6m)
