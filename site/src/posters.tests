@@ -172,3 +172,28 @@ fn tour_of_posters(tab: BrowserTab, is_doubled: Bool) -> List<Text> {
 
   screens
 }
+
+test "what follows an interval doesn't depend on how long it lasted" {
+  set_time_limit(6m)
+  tab = open_tab("/")
+  tab.resize(700, 400)
+
+  // She's strolling, lying down, newly announced, and about to lose her bill.
+  start = each(1s, 2s, 2500ms, 4500ms)
+  expect after_interval(tab, start, 4s) == after_interval(tab, start, 500ms)
+}
+
+fn after_interval(tab: BrowserTab, start: Duration, length: Duration) -> List<Text> {
+  tab.reload()
+  tab.set_frame_rate(2)
+  tab.click("Raise the curtain")
+  for time in [start, length] {
+    wait(time)
+    tab.press("p")
+  }
+
+  List.filled_by(4, _ => {
+    wait(1s)
+    tab.screen()
+  })
+}
