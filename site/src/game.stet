@@ -88,13 +88,14 @@ fn perform() {
 
   naps = @show.cat.naps
   @show.advance()
-  if @show.cat.naps > naps { announce_nap() }
+  if @show.cat.naps > naps { @bill = billing.for_nap(@show) }
 }
 
-action announce_nap() {
-  restart if running
+// A bill that an interval interrupts is flown in again afterward, for its full time.
+task take_down_bill {
+  run while @bill is not none and @phase == :performance
+  restart on @bill
 
-  @bill = billing.for_nap(@show)
   await sleep(2800ms)
   @bill = none
 }
