@@ -22,7 +22,12 @@ task pause_on_leaving {
 }
 
 view Page() {
-  <main class="circus dark" on.keydown={key_down(event)} on.keyup={controls.key_up(event)} on.pointerdown={controls.note_press(event)}>
+  <main
+    class="circus dark"
+    on.keydown={key_down(event)}
+    on.keyup={controls.key_up(event)}
+    on.pointerdown={controls.note_press(event)}
+  >
     <div class="proscenium">
       <Stage/>
       if game.phase == :rehearsal { <posters.Playbill/> }
