@@ -70,3 +70,6 @@ pub fn Hoop.is_threaded(self, from: Point, to: Point) -> Bool {
 pub proof fn every_hoop_is_in_the_shade(hoop: Hoop, time: Time) {
   claim not sun.shines_on(hoop.mark(), time)
 }
+
+// A cold cat's paws send no mote above 160.
+pub proof fn every_hoop_needs_warmth(hoop: Hoop) { claim hoop.height > 160 }

@@ -1,5 +1,5 @@
 // One day's performance. The same seed and the same orders always give the same day.
-import ./cat { Cat, Pace }
+import ./cat { Cat, Pace, full_heat }
 import ./room { Spot }
 import ./sun { Time, sunset }
 import ./troupe { Troupe }
@@ -63,6 +63,13 @@ pub fn Show.advance(edit self) {
   // The cat gains heat only where the sun is shining now.
   claim if @cat.heat > old @cat.heat { sun.shines_on(@cat.at, @time) }
 
+  // On every tick, a nap there warms her and the shade cools her, as far as her heat can go.
+  claim if sun.shines_on(@cat.at, @time) and @cat.posture() == :napping {
+    @cat.heat > old @cat.heat or @cat.heat == full_heat
+  }
+
+  claim if not sun.shines_on(@cat.at, @time) { @cat.heat < old @cat.heat or @cat.heat == 0 }
+
   // A result, once reached, stands.
   claim if old @outcome() is not none { @outcome() == old @outcome() and @time == old @time }
 
@@ -72,6 +79,11 @@ pub fn Show.advance(edit self) {
   // The motes ride the air of the cat as she is now.
   claim every mote in old @troupe.loose {
     troupe.is_accounted_for(mote, @troupe.loose, @cat, @ticks)
+  }
+
+  // No hoop loses a performer.
+  claim every place in 0..7 {
+    @troupe.acts[place].seated() >= (old @troupe).acts[place].seated()
   }
 
   is_open = @outcome() is none
