@@ -14,14 +14,28 @@ which is four minutes away. The browser remembers your earliest finish.
 | Go to the sun | The Bask ticket | B, or Shift+B to run |
 | Pause, or silence the band | The two small buttons | P, M |
 
-A ticket shows the least warmth that reaches its hoop. Bring more, since she cools as the motes climb.
+A ticket shows the least warmth whose column reaches its hoop. Bring at least 15 points more, since she
+cools as the motes climb.
 
 It's written in Stet, whose pages are experimental, and it has been tried only in Chromium.
 
     stet run --watch    # serves the page
     stet test           # the page's tests need Chromium
+    stet test --scripts # adds the script in test/, which needs Python too
     stet prove
     stet release        # writes the site to site/dist
+
+## Questions for the owner
+
+- **Should a ticket allow for her cooling?** A cat who lies down with up to 10 points more than it asks
+  seats few motes or none, though the ticket is lit and the ringmaster says "Up they go". It could ask
+  for more, but would then stop matching the wisps.
+- **Must every mote be seated from the shade?** Running along the sun's edge can throw a few through a
+  hoop. The most seen is four in a day. Hoops could turn them away while she's in the sun.
+- **Should a phone held upright show all seven chandeliers at the end?** Its picture follows the cat,
+  so it shows about four. It could pan or shrink for the curtain call.
+- **Should B, P and M go by their places, as WASD does?** They go by their letters, so they do nothing
+  on a Russian layout. The buttons still work.
 
 ## The rules that it keeps
 
@@ -40,7 +54,7 @@ look for each thing on the canvas. Lengths below are the kitchen's, in which the
 - Proved: the column's height and its upward speed are fixed shares of her heat, rounded down, whatever
   she's doing, and air rises nowhere else. An airborne mote in the column closes on that speed, less its
   own weight. Elsewhere it's sinking or slowing down, as it is when she has under 3% of her heat, which
-  couldn't hold one up. A cold cat's paws send none above 160, and the lowest hoop is at 230. The wisps
+  couldn't hold one up. A cold cat's paws send none above 160, and every hoop hangs higher. The wisps
   that show the column are given its foot and its top as their ends.
 - Only tested: how motes leave the floor, that they ride to about the column's top, and all that they
   do sideways, such as trailing a stroll and scattering from a run. So is where the painted wisps stop,
@@ -69,11 +83,15 @@ look for each thing on the canvas. Lengths below are the kitchen's, in which the
   day.
 - Proved: there are motes enough for every seat, a fully warm cat's column rises past every hoop, and
   the warmth that a hoop is said to need is the least whole percentage that does. The day is a triumph
-  just when all seven are full, and otherwise ends at sunset. A result stands once it's reached.
+  just when all seven are full, and otherwise ends at sunset. A result stands once it's reached, and
+  so does every word of its review.
 
-The controls, the figures that the page shows, the posters and the record are only tested. The sound's
-switch is tested, but nothing checks how the band sounds. The proofs about flight rely on each mote's
-traits being from 0 to 1, which is checked as it's made.
+It's also proved that she counts as under a hoop just when her middle is on its ring.
+
+The controls, the figures that the page shows, the posters and the record are only tested. So is that
+the picture comes back after the browser wipes it. The sound's switch is tested, but nothing checks how
+the band sounds. The proofs about flight rely on each mote's traits being from 0 to 1, which is checked
+as it's made.
 
 ## Where things are
 
