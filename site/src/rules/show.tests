@@ -66,3 +66,29 @@ test "night falls after four minutes" {
   pass(edit show, 1)
   expect show.outcome() == :nightfall
 }
+
+// A digest of where each loose mote is, and of when each seated one arrived.
+fn fingerprint(show: Show) -> u64 {
+  places = show.troupe.loose.flat_map(mote => [mote.at.x, mote.at.y, mote.at.z])
+  arrivals = show.troupe.acts.flat_map(act => act.arrivals)
+  var digest = u64(0)
+  for word in places.map(length => length.bits()) + arrivals.map(tick => u64(tick)) {
+    digest = digest *% 1_000_003 +% word
+  }
+
+  digest
+}
+
+// A saved record is fair only as long as this holds.
+test "the same orders give the day that they always have, mote for mote" {
+  var show = Show()
+  for hoop in Hoop.all {
+    pass(edit show, 10)
+    show.send_cat(hoop.mark(), :stroll)
+    pass(edit show, 7)
+    show.send_cat(sun.center(show.time), :run)
+  }
+
+  expect show.troupe.acts.map(act => act.seated()) == [80, 95, 38, 130, 37, 21, 42]
+  expect fingerprint(show) == 12154057616949849242
+}
