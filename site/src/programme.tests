@@ -1,5 +1,5 @@
 import test_tabs { BrowserTab, css, role, wait }
-import ./helpers { color_at, open_basking, scene }
+import ./helpers { color_at, open_basking, open_show, scene }
 
 with test_tabs
 
@@ -71,4 +71,16 @@ test "the programme fits small screens" {
     tab.resize(width, height)
     expect not tab.overflows_horizontally(css("html, footer, .ticket"))
   }
+}
+
+test "a nap with too little warmth gets a dark ticket, a too-cool bill and no cheer" {
+  set_time_limit(4m)
+  tab = open_show()
+  wait(6500ms)
+  tab.press("2")
+  wait(2s)
+  expect tab.texts(css(".sun small")) == ["Warmth 56%"]
+  expect hoops_in_reach(tab) == ["Chair-Back", "High Chair"]
+  expect tab.texts(css(".announcement h2")) == ["A Cold Open"]
+  expect tab.texts(css(".remark")) == ["Too cool to reach the Kettle. Go and bask."]
 }

@@ -53,3 +53,21 @@ test "a cat at the edge of a ring isn't told to try a ring" {
   expect heard(edit show, 10)[1..]
     == ["Up they go, through the Kettle hoop!", "Bravo! The Kettle is full. Back to the sun!"]
 }
+
+// The day as she begins a nap under the Kettle, having been sent there after this tick.
+fn kettle_nap(tick: Int) -> Show {
+  var show = Show()
+  while show.ticks < tick { show.advance() }
+
+  show.send_cat(Hoop.kettle.mark(), :stroll)
+  while show.cat.posture() != :napping { show.advance() }
+
+  show
+}
+
+test "a nap that's too cool to seat anyone is never cheered" {
+  var show = kettle_nap(390)
+  expect show.cat.warmth_percent() == 56
+  expect heard(edit show, 10) == ["Too cool to reach the Kettle. Go and bask."]
+  expect show.troupe.census().seated == 0
+}
