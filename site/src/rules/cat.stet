@@ -26,11 +26,14 @@ pub type Cat {
   pub readonly at: Spot,
   pub readonly heading: Spot = Spot { x: 1.0, z: 0.0 },
   pub readonly heat: Heat = 0,
+  // The heat that her latest nap began with.
+  pub readonly heat_at_nap: Heat = 0,
   pub readonly errand: Errand? = none,
   pub readonly naps: Int = 0,
   ticks_still: Int = 0,
 }
   claim @at.is_indoors()
+  claim @errand is none or @ticks_still == 0
 
 pub fn Cat.new(at: Spot) -> Cat {
   claim result.heat == 0
@@ -82,6 +85,7 @@ pub fn Cat.advance(edit self, time: Time) {
 
   claim if not sun.shines_on(@at, time) { @heat < old @heat or @heat == 0 }
 
+  earlier_naps = @naps
   if @errand is some(errand) { @walk(copy errand) } else { @settle() }
 
   if not sun.shines_on(@at, time) {
@@ -89,6 +93,8 @@ pub fn Cat.advance(edit self, time: Time) {
   } else if @posture() == :napping {
     @heat = min(@heat + basking_gain, full_heat)
   }
+
+  if @naps > earlier_naps { @heat_at_nap = @heat }
 }
 
 fn Cat.walk(edit self, errand: Errand) {
@@ -104,6 +110,8 @@ fn Cat.walk(edit self, errand: Errand) {
 }
 
 fn Cat.settle(edit self) {
+  proved require @errand is none
+
   if @ticks_still >= settling_ticks { return }
   @ticks_still += 1
   if @ticks_still == settling_ticks { @naps += 1 }

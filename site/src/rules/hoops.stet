@@ -38,6 +38,9 @@ pub fn Hoop.is_in_reach_of(self, cat: Cat) -> Bool {
   cat.warmth_percent() >= @warmth_needed()
 }
 
+// What the claims mean by a ticket's figure, as a percentage of her heat.
+pub spec fn figure(hoop: Hoop) -> Int { [48, 68, 78, 85, 76, 70, 54][Int(hoop)] }
+
 // What the claims mean by a hoop's ring. A page test looks for its painted edge at this radius.
 spec fn is_on_ring(spot: Spot, hoop: Hoop) -> Bool {
   room.is_within(Point { x: hoop.x, z: hoop.z }, 52.0, spot)

@@ -24,6 +24,13 @@ pub type Show {
     if @cat.heat > old @cat.heat { sun.shines_on(@cat.at, @time) }
   }
   claim every method except [advance] { identical(@troupe, old @troupe) and @time == old @time }
+  // She remembers the heat that a nap began with, for as long as it lasts.
+  claim every method {
+    if @cat.posture() == :napping {
+      @cat.heat_at_nap
+        == if old @cat.posture() == :napping { old @cat.heat_at_nap } else { @cat.heat }
+    }
+  }
 
 // The cat makes her own entrance, from the wings into the sun.
 pub fn Show.new(seed: Int = house_seed) -> Show {

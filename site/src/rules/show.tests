@@ -92,3 +92,31 @@ test "the same orders give the day that they always have, mote for mote" {
   expect show.troupe.acts.map(act => act.seated()) == [80, 95, 38, 130, 37, 21, 42]
   expect fingerprint(show) == 12154057616949849242
 }
+
+// The warmth that she'd lie down with, if she set out for the hoop now.
+fn warmth_on_arrival(show: Show, hoop: Hoop) -> Int {
+  var scout = copy show.cat, time = show.time
+  scout.send(hoop.mark(), :stroll)
+  while scout.posture() != :napping {
+    time += 1
+    scout.advance(time)
+  }
+
+  scout.warmth_percent()
+}
+
+test "a cat who strolls from the sun, and lies down with just what a ticket asks, seats somebody" {
+  hoop = Hoop.all[each(0..7)]
+  var show = Show()
+
+  // She waits in the wings until the sun is near the hoop.
+  show.halt_cat()
+  pass(edit show, 25 * Int(hoop))
+  show.send_cat(sun.center(show.time), :stroll)
+  while warmth_on_arrival(show, hoop) < hoop.warmth_needed() { show.advance() }
+
+  expect warmth_on_arrival(show, hoop) == hoop.warmth_needed()
+  show.send_cat(hoop.mark(), :stroll)
+  pass(edit show, 15)
+  expect show.troupe.act(hoop).seated() > 0
+}

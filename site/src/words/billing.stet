@@ -41,6 +41,12 @@ table turn_under(hoop: Hoop) -> (Str, Str) {
 }
 
 pub fn for_nap(show: Show) -> Bill {
+  // A nap under an unfilled hoop is billed as too cool just when it's below the ticket's figure.
+  claim if hoops.above(show.cat.at) is some(hoop) and not show.troupe.act(hoop).is_full() {
+    (result.headline == "The Tepid Terror" or result.headline == "A Cold Open")
+      == (show.cat.heat < 12 * hoops.figure(hoop))
+  }
+
   (headline, puff) = wording(show)
   Bill { number: show.cat.naps, headline, puff, is_upstage: show.cat.at.z < upstage_z }
 }

@@ -6,7 +6,20 @@ import ../rules/show { Show }
 // With fewer motes than this around her, a nap under a hoop is hardly worth taking.
 const thin_troupe = 12
 
+// Whether the claims allow him to cheer: she lay down with the ticket's figure, or the hoop has
+// seated someone within the last second. Each percent of her heat is 12.
+spec fn may_cheer(hoop: Hoop, show: Show) -> Bool {
+  heat = if show.cat.posture() == :napping { show.cat.heat_at_nap } else { show.cat.heat }
+  heat >= 12 * hoops.figure(hoop)
+    or any arrival in show.troupe.act(hoop).arrivals { show.ticks - arrival < 60 }
+}
+
 pub fn remark(show: Show) -> Text {
+  // He raises no false hopes.
+  claim every hoop: Hoop {
+    if result == "Up they go, through the {hoop.title} hoop!" { may_cheer(hoop, show) }
+  }
+
   match show.outcome() {
     some(:triumph) => return "Seven chandeliers! The kitchen is on its feet."
     some(:nightfall) => return "The sun has left the building."
