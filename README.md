@@ -14,8 +14,8 @@ which is four minutes away. The browser remembers your earliest finish.
 | Go to the sun | The Bask ticket | B, or Shift+B to run |
 | Pause, or silence the band | The two small buttons | P, M |
 
-A ticket shows the least warmth whose column reaches its hoop. Bring at least 15 points more, since she
-cools as the motes climb.
+A ticket's figure is the warmth to lie down with. It's 15 points more than the least whose column
+reaches its hoop, since shade costs five points a second while the motes climb.
 
 It's written in Stet, whose pages are experimental, and it has been tried only in Chromium.
 
@@ -27,9 +27,6 @@ It's written in Stet, whose pages are experimental, and it has been tried only i
 
 ## Questions for the owner
 
-- **Should a ticket allow for her cooling?** A cat who lies down with up to 10 points more than it asks
-  seats few motes or none, though the ticket is lit and the ringmaster says "Up they go". It could ask
-  for more, but would then stop matching the wisps.
 - **Must every mote be seated from the shade?** Running along the sun's edge can throw a few through a
   hoop. The most seen is four in a day. Hoops could turn them away while she's in the sun.
 - **Should a phone held upright show all seven chandeliers at the end?** Its picture follows the cat,
@@ -82,9 +79,18 @@ look for each thing on the canvas. Lengths below are the kitchen's, in which the
   minute of random mischief, and fill any one hoop in the last ninety seconds. You can still run out of
   day.
 - Proved: there are motes enough for every seat, a fully warm cat's column rises past every hoop, and
-  the warmth that a hoop is said to need is the least whole percentage that does. The day is a triumph
-  just when all seven are full, and otherwise ends at sunset. A result stands once it's reached, and
-  so does every word of its review.
+  a ticket's figure is 15 over the least whole percentage that does. The day is a triumph just when
+  all seven are full, and otherwise ends at sunset. A result stands once it's reached, and so does
+  every word of its review.
+
+**The ringmaster never says "Up they go" of a nap that began below the ticket's figure, unless that
+hoop has just seated someone.**
+- Proved: that rule, where "just" is within the last second, and her present warmth counts while she's
+  still settling. Where it lets him cheer, he never says "Too cool" while her warmth, in whole points,
+  still reaches the hoop. A ticket is lit just when she has its figure or he's cheering its hoop. A
+  bill under an unfilled hoop is a too-cool one just when she's below the figure.
+- Only tested: that he does cheer a good nap, his other remarks, and that the bill is chosen as the nap
+  begins. So is that lying down with just the figure seats somebody, once for each hoop.
 
 It's also proved that she counts as under a hoop just when her middle is on its ring.
 

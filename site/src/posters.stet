@@ -34,6 +34,7 @@ const directions = [
   ("Nap", "Just stop. She needs no encouragement."),
   ("To a hoop", "Pick its ring or its ticket, or press 1 to 7."),
   ("To the sun", "Pick the Bask ticket, or press B. Shift and B runs there."),
+  ("Warmth", "A ticket's figure is the warmth to lie down with. Shade costs five points a second."),
   ("Interval", "Press P. M silences the band."),
 ]
 

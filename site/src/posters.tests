@@ -36,6 +36,15 @@ test "the interval stops the day, however it's begun and ended" {
   expect scene(tab) == "The cat is napping in the sun."
 }
 
+test "the interval's help explains the tickets' figures" {
+  set_time_limit(4m)
+  tab = open_show()
+  tab.press("p")
+  expect tab.is_visible(
+    "A ticket's figure is the warmth to lie down with. Shade costs five points a second."
+  )
+}
+
 // A capital that's sent without Shift is what Caps Lock gives.
 test "P ends the interval with Caps Lock on" {
   set_time_limit(4m)

@@ -7,6 +7,7 @@ import ./rules/cat { Pace }
 import ./rules/hoops { Hoop }
 import ./rules/sun
 import ./words/ringmaster
+import ./words/tickets
 
 pub view Programme() {
   live census = game.show.troupe.census()
@@ -78,7 +79,7 @@ view HoopTicket(hoop: Hoop) {
     id="ticket-{hoop.number()}"
     class="plain ticket"
     class.full={@is_full}
-    class.in-reach={hoop.is_in_reach_of(game.show.cat)}
+    class.in-reach={tickets.is_lit(hoop, game.show)}
     style.--filled="{@seated * 100 / hoop.seats}%"
     on.click={game.send_cat(hoop.mark(), pace_of(event))}
   >

@@ -9,19 +9,19 @@ fn tallies(tab: BrowserTab) -> List<Int> {
 
 fn hoops_in_reach(tab: BrowserTab) -> List<Text> { tab.texts(css(".in-reach b")) }
 
-// A full column is 700 high, so a hoop at 230 needs a third of the cat's heat, and so on.
-test "the tickets give each hoop's seats, and the warmth that reaches it" {
+// A full column is 700 high, so a hoop at 230 needs a third of her heat, and 15 points for cooling.
+test "the tickets give each hoop's seats, and the warmth to lie down with" {
   set_time_limit(4m)
   tab = open_basking()
   expect tab.texts(css(".ticket")) == [
     "Bask Warmth 100%",
-    "1 Chair-Back 0/80 needs 33%",
-    "2 Kettle 0/100 needs 53%",
-    "3 Saucepan 0/130 needs 63%",
-    "4 Colander 0/150 needs 70%",
-    "5 Skillet 0/130 needs 61%",
-    "6 Teacup 0/110 needs 55%",
-    "7 High Chair 0/100 needs 39%",
+    "1 Chair-Back 0/80 needs 48%",
+    "2 Kettle 0/100 needs 68%",
+    "3 Saucepan 0/130 needs 78%",
+    "4 Colander 0/150 needs 85%",
+    "5 Skillet 0/130 needs 76%",
+    "6 Teacup 0/110 needs 70%",
+    "7 High Chair 0/100 needs 54%",
   ]
 
   // Each second is two and a half minutes of the day.
@@ -33,13 +33,16 @@ test "a ticket sends the cat to fill its hoop, which lights up and keeps its mot
   set_time_limit(4m)
   tab = open_basking()
   tab.click(css("#ticket-2"))
-  wait(12s)
+  wait(9500ms)
+  expect tab.texts(css(".sun small")) == ["Warmth 55%"]
+  expect hoops_in_reach(tab) == ["Chair-Back", "High Chair"]
+  wait(2500ms)
   expect tab.texts(css(".full")) == ["2 Kettle 100/100 ★ full"]
   expect tab.texts(css(".remark")) == ["Bravo! The Kettle is full. Back to the sun!"]
 
   // She has had eleven and a half seconds of shade, at five percent a second.
   expect tab.texts(css(".sun small")) == ["Warmth 42%"]
-  expect hoops_in_reach(tab) == ["Chair-Back", "High Chair"]
+  expect hoops_in_reach(tab).is_empty()
   wait(20s)
   expect tallies(tab) == [900, 0, 100] and hoops_in_reach(tab).is_empty()
 
@@ -83,4 +86,19 @@ test "a nap with too little warmth gets a dark ticket, a too-cool bill and no ch
   expect hoops_in_reach(tab) == ["Chair-Back", "High Chair"]
   expect tab.texts(css(".announcement h2")) == ["A Cold Open"]
   expect tab.texts(css(".remark")) == ["Too cool to reach the Kettle. Go and bask."]
+}
+
+test "a ticket stays lit below its figure for as long as its hoop is cheered" {
+  set_time_limit(4m)
+  tab = open_show(frame_rate: 10)
+  wait(7500ms)
+  tab.press("2")
+  wait(5700ms)
+  expect tab.texts(css(".remark, .sun small"))
+    == ["Up they go, through the Kettle hoop!", "Warmth 53%"]
+  expect hoops_in_reach(tab) == ["Chair-Back", "Kettle"]
+  wait(100ms)
+  expect tab.texts(css(".remark, .sun small"))
+    == ["Too cool to reach the Kettle. Go and bask.", "Warmth 52%"]
+  expect hoops_in_reach(tab) == ["Chair-Back"]
 }

@@ -1,6 +1,6 @@
 // The seven hoops. Each hangs level above a mark on the floor.
 import ./air
-import ./cat { Cat, full_heat }
+import ./cat { Cat, Heat, full_heat }
 import ./room { Point, Spot }
 import ./sun { Time }
 
@@ -17,6 +17,9 @@ pub table Hoop | title: Str   | x: F64 | z: F64 | height: Int | seats: Int {
 pub const radius = 44.0
 pub const mark_radius = 52.0
 
+// The points of warmth that she can expect to lose while the motes climb.
+const cooling_allowance = 15
+
 pub fn Hoop.number(self) -> Int { Int(self) + 1 }
 
 pub fn Hoop.mark(self) -> Spot { Spot { x: @x, z: @z } }
@@ -24,7 +27,7 @@ pub fn Hoop.mark(self) -> Spot { Spot { x: @x, z: @z } }
 pub fn Hoop.center(self) -> Point { @mark().raised(F64(@height)) }
 
 // The least percentage of the cat's full heat whose column rises past the hoop.
-pub fn Hoop.warmth_needed(self) -> Int {
+pub fn Hoop.warmth_to_reach(self) -> Int {
   // Each percent of her heat adds 7 to the column.
   claim (result - 1) * 7 <= @height < result * 7
 
@@ -35,11 +38,20 @@ pub fn Hoop.is_in_reach_of(self, cat: Cat) -> Bool {
   claim if result { air.column_height(cat.heat) > @height }
   claim if cat.heat == full_heat { result }
 
-  cat.warmth_percent() >= @warmth_needed()
+  cat.warmth_percent() >= @warmth_to_reach()
 }
 
-// What the claims mean by a ticket's figure, as a percentage of her heat.
+// What the claims mean by a ticket's figure. It's a percentage, and each point is 12 of her heat.
 pub spec fn figure(hoop: Hoop) -> Int { [48, 68, 78, 85, 76, 70, 54][Int(hoop)] }
+
+// The figure on the hoop's ticket, which is the warmth to lie down with.
+pub fn Hoop.warmth_needed(self) -> Int {
+  claim result == figure(self)
+
+  @warmth_to_reach() + cooling_allowance
+}
+
+pub fn Hoop.is_warm_enough(self, heat: Heat) -> Bool { heat * 100 / full_heat >= @warmth_needed() }
 
 // What the claims mean by a hoop's ring. A page test looks for its painted edge at this radius.
 spec fn is_on_ring(spot: Spot, hoop: Hoop) -> Bool {

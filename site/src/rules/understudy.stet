@@ -57,7 +57,7 @@ fn Understudy.set_out(edit self, edit show: Show) {
 
 // How much farther than the hoop a hot cat could stroll, and still have the warmth to perform.
 fn slack(start: Spot, hoop: Hoop) -> F64 {
-  spare_percent = 100 - hoop.warmth_needed() - percent_to_perform
+  spare_percent = 100 - hoop.warmth_to_reach() - percent_to_perform
   F64(spare_percent) * stroll_per_percent - start.distance_to(hoop.mark())
 }
 

@@ -56,7 +56,7 @@ fn wording(show: Show) -> (Str, Str) {
   if show.is_cat_in_sun() { return in_the_sun[earlier_naps % in_the_sun.size] }
   hoop = hoops.above(show.cat.at) else return in_the_shade[earlier_naps % in_the_shade.size]
   if show.troupe.act(hoop).is_full() { return ("Encore!", "She rests upon her laurels") }
-  if hoop.is_in_reach_of(show.cat) {
+  if hoop.is_warm_enough(show.cat.heat) {
     turn_under(hoop)
   } else {
     too_cool[earlier_naps % too_cool.size]

@@ -2,12 +2,13 @@
 import ../rules/cat { full_heat }
 import ../rules/hoops { Hoop }
 import ../rules/show { Show }
+import ../rules/sun
 
 // With fewer motes than this around her, a nap under a hoop is hardly worth taking.
 const thin_troupe = 12
 
 // Whether the claims allow him to cheer: she lay down with the ticket's figure, or the hoop has
-// seated someone within the last second. Each percent of her heat is 12.
+// seated someone within the last second.
 spec fn may_cheer(hoop: Hoop, show: Show) -> Bool {
   heat = if show.cat.posture() == :napping { show.cat.heat_at_nap } else { show.cat.heat }
   heat >= 12 * hoops.figure(hoop)
@@ -18,6 +19,13 @@ pub fn remark(show: Show) -> Text {
   // He raises no false hopes.
   claim every hoop: Hoop {
     if result == "Up they go, through the {hoop.title} hoop!" { may_cheer(hoop, show) }
+  }
+
+  // He never calls off a good nap while her column still reaches.
+  claim every hoop: Hoop {
+    if result == "Too cool to reach the {hoop.title}. Go and bask." {
+      not (may_cheer(hoop, show) and hoop.is_in_reach_of(show.cat))
+    }
   }
 
   match show.outcome() {
@@ -37,15 +45,29 @@ pub fn remark(show: Show) -> Text {
   }
 }
 
+pub fn is_cheering(hoop: Hoop, show: Show) -> Bool {
+  hoops.above(show.cat.at) == hoop and remark(show) == cheer(hoop)
+}
+
 fn under(hoop: Hoop, show: Show) -> Text {
   if show.troupe.act(hoop).is_full() { return "Bravo! The {hoop.title} is full. Back to the sun!" }
-  if not hoop.is_in_reach_of(show.cat) { return "Too cool to reach the {hoop.title}. Go and bask." }
+  if not hoop.is_in_reach_of(show.cat) { return too_cool(hoop) }
   if show.troupe.loose.count(mote => mote.is_stirred_by(show.cat)) < thin_troupe {
     return "Hardly an acrobat here! Stroll through some dust."
   }
 
-  "Up they go, through the {hoop.title} hoop!"
+  if is_promising(hoop, show) { cheer(hoop) } else { too_cool(hoop) }
 }
+
+fn is_promising(hoop: Hoop, show: Show) -> Bool {
+  heat = if show.cat.posture() == :settling { show.cat.heat } else { show.cat.heat_at_nap }
+  a_second_ago = show.ticks - sun.ticks_per_second
+  hoop.is_warm_enough(heat) or show.troupe.act(hoop).arrivals.any(tick => tick > a_second_ago)
+}
+
+fn cheer(hoop: Hoop) -> Text { "Up they go, through the {hoop.title} hoop!" }
+
+fn too_cool(hoop: Hoop) -> Text { "Too cool to reach the {hoop.title}. Go and bask." }
 
 fn at_rest(show: Show) -> Str {
   if not show.is_cat_in_sun() { return "No warmth to be had here. Try a ring, or the sun." }

@@ -1,5 +1,6 @@
 import ../rules/room { Spot }
-import ../rules/sun
+import ./billing
+import ./tickets
 
 // Each different thing that the ringmaster says as this time passes.
 fn heard(edit show: Show, seconds: Int) -> List<Text> {
@@ -70,4 +71,57 @@ test "a nap that's too cool to seat anyone is never cheered" {
   expect show.cat.warmth_percent() == 56
   expect heard(edit show, 10) == ["Too cool to reach the Kettle. Go and bask."]
   expect show.troupe.census().seated == 0
+}
+
+// Her warmth, the Kettle's performers, his remark and whether its ticket is lit, each time that
+// either of the last two changes in the next ten seconds.
+fn turning_points(edit show: Show) -> List<(Int, Int, Text, Bool)> {
+  var points = List<(Int, Int, Text, Bool)>()
+  for _ in 0..600 {
+    (said, is_lit) = (remark(show), tickets.is_lit(:kettle, show))
+    if points.last().map(point => (point.2, point.3)) != (said, is_lit) {
+      points.push((show.cat.warmth_percent(), show.troupe.act(:kettle).seated(), said, is_lit))
+    }
+
+    show.advance()
+  }
+
+  points
+}
+
+test "a nap that begins with the ticket's figure is cheered for as long as her column reaches" {
+  var show = kettle_nap(450)
+  expect billing.for_nap(show).headline == "The Kettle Caper"
+  points = turning_points(edit show).map(((warmth, _, said, is_lit)) => (warmth, said, is_lit))
+  expect points == [
+    (71, "Up they go, through the Kettle hoop!", true),
+    (52, "Too cool to reach the Kettle. Go and bask.", false),
+  ]
+
+  expect show.troupe.act(:kettle).seated() == 72
+}
+
+test "a nap that begins a little short is cheered once a mote takes its seat" {
+  var show = kettle_nap(427)
+  expect billing.for_nap(show).headline == "A Cold Open"
+  expect turning_points(edit show) == [
+    (66, 0, "Too cool to reach the Kettle. Go and bask.", false),
+    (54, 1, "Up they go, through the Kettle hoop!", true),
+    (52, 4, "Too cool to reach the Kettle. Go and bask.", false),
+  ]
+
+  expect show.troupe.act(:kettle).seated() == 7
+}
+
+test "while she settles he goes by her warmth, and thinks again if it falls below the figure" {
+  var show = Show()
+  while show.ticks < 432 { show.advance() }
+
+  show.send_cat(Hoop.kettle.mark(), :stroll)
+  while show.cat.posture() != :settling { show.advance() }
+
+  expect turning_points(edit show)[..2] == [
+    (68, 0, "Up they go, through the Kettle hoop!", true),
+    (67, 0, "Too cool to reach the Kettle. Go and bask.", false),
+  ]
 }
