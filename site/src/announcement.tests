@@ -1,5 +1,7 @@
-import test_tabs { css, wait }
-import ./helpers { click_at, open_basking, open_show, scene }
+import test_tabs { BoundingBox, BrowserTab, css, wait }
+import ./helpers { box_around, click_at, open_basking, open_show, scene }
+import ./rules/hoops { Hoop }
+import ./rules/room { Spot }
 
 with test_tabs
 
@@ -34,4 +36,28 @@ test "a nap that begins just before an interval is announced after it" {
   expect tab.texts(css(".announcement h2")) == ["The Great Bask"]
   wait(1s)
   expect tab.count(css(".announcement")) == 0
+}
+
+// A napping cat, from her hat to her paws, with her tail on either side.
+fn cat_box(tab: BrowserTab, at: Spot) -> BoundingBox {
+  box_around(tab, at.raised(0.0), 142.0, 96.0, 14.0)
+}
+
+fn is_covered(tab: BrowserTab, box: BoundingBox) -> Bool {
+  tab.bounding_boxes(css(".announcement .ribbon, .announcement svg"))
+    .any(part => part.overlaps(box))
+}
+
+test "the Colander's bill doesn't cover the cat" {
+  set_time_limit(4m)
+  tab = open_basking()
+
+  // This holds the bill at the end of its flight.
+  tab.set_reduced_motion(true)
+  tab.press("4")
+  wait(4500ms)
+  for (width, height) in [(844, 390), (1280, 800)] {
+    tab.resize(width, height)
+    expect not is_covered(tab, cat_box(tab, Hoop.colander.mark()))
+  }
 }

@@ -1,6 +1,7 @@
-import test_tabs { BrowserTab, TestColor, css, open_tab, wait }
+import test_tabs { BoundingBox, BrowserTab, TestColor, css, open_tab, wait }
 import ./picture/lens { Pixel }
 import ./rules/hoops { Hoop }
+import ./rules/room { Point }
 import ./rules/show { Show }
 import ./rules/sun
 
@@ -19,6 +20,19 @@ pub fn click_at(tab: BrowserTab, x: F64, y: F64) {
   point_at(tab, x, y)
   tab.pointer_down()
   tab.pointer_up()
+}
+
+// The part of the window that shows a thing which reaches this far from a point in the kitchen.
+pub fn box_around(tab: BrowserTab, point: Point, aside: F64, up: F64, down: F64) -> BoundingBox {
+  canvas = tab.bounding_box(css("canvas"))
+  pixel = lens.project(point)
+  (across, tall) = (canvas.width / lens.width, canvas.height / lens.height)
+  BoundingBox {
+    x: canvas.x + (pixel.x - aside * pixel.scale) * across,
+    y: canvas.y + (pixel.y - up * pixel.scale) * tall,
+    width: 2.0 * aside * pixel.scale * across,
+    height: (up + down) * pixel.scale * tall,
+  }
 }
 
 // What a screen reader says of the picture.
