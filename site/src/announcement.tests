@@ -1,5 +1,6 @@
 import test_tabs { BoundingBox, BrowserTab, css, wait }
-import ./helpers { box_around, click_at, open_basking, open_show, scene }
+import ./helpers { Twins, box_around, click_at, is_inside, open_basking, open_show, scene }
+import ./rules/cat { full_heat }
 import ./rules/hoops { Hoop }
 import ./rules/room { Spot }
 
@@ -59,5 +60,71 @@ test "the Colander's bill doesn't cover the cat" {
   for (width, height) in [(844, 390), (1280, 800)] {
     tab.resize(width, height)
     expect not is_covered(tab, cat_box(tab, Hoop.colander.mark()))
+  }
+}
+
+const windows = [(844, 390), (1280, 800), (390, 800)]
+
+fn expect_clear_bill(tab: BrowserTab, hoop: Hoop) {
+  for forward in [-52.0, 0.0, 52.0] {
+    expect not is_covered(tab, cat_box(tab, hoop.mark().plus(Spot { x: 0.0, z: forward })))
+  }
+
+  expect not is_covered(tab, box_around(tab, hoop.center(), 52.0, 20.0, 20.0))
+
+  // It mustn't get out of the way by shrinking, or by leaving the stage.
+  stage = tab.bounding_box(css(".proscenium"))
+  for word in tab.bounding_boxes(css(".announcement svg")) {
+    expect is_inside(word, stage) and word.height > 0.165 * min(stage.width, stage.height)
+  }
+
+  for ribbon in tab.bounding_boxes(css(".announcement .ribbon")) {
+    expect is_inside(ribbon, stage) and ribbon.height > 18.0
+  }
+}
+
+// Returns the nap's headline.
+fn inspect_nap(edit twins: Twins, hoop: Hoop) -> Text {
+  twins.stroll_to(hoop)
+  while twins.show.cat.posture() != :napping { twins.pass(1) }
+
+  for (width, height) in windows {
+    twins.tab.resize(width, height)
+    expect_clear_bill(twins.tab, hoop)
+  }
+
+  twins.tab.resize(700, 400)
+  twins.tab.texts(css(".announcement h2"))[0]
+}
+
+test "each hoop's own bill is clear of that hoop, and of a cat on its ring" {
+  set_time_limit(6m)
+  var twins = Twins(), headlines = List<Text>()
+  twins.tab.set_reduced_motion(true)
+  for hoop in Hoop.all {
+    twins.stroll_to_sun()
+    while twins.show.cat.heat < full_heat { twins.pass(1) }
+
+    headlines.push(inspect_nap(edit twins, hoop))
+  }
+
+  expect headlines == [
+    "The Bentwood Bound",
+    "The Kettle Caper",
+    "The Copper Comet",
+    "Colander of Doom",
+    "The Flying Skillet",
+    "Teacup Tempest",
+    "The High Chair",
+  ]
+}
+
+test "both too-cool bills are clear of every hoop, and of a cat on its ring" {
+  set_time_limit(6m)
+  var twins = Twins()
+  twins.tab.set_reduced_motion(true)
+  for nap in 0..14 {
+    expect inspect_nap(edit twins, Hoop.all[nap % 7])
+      == ["The Tepid Terror", "A Cold Open"][nap % 2]
   }
 }

@@ -35,6 +35,11 @@ pub fn box_around(tab: BrowserTab, point: Point, aside: F64, up: F64, down: F64)
   }
 }
 
+pub fn is_inside(inner: BoundingBox, outer: BoundingBox) -> Bool {
+  outer.x <= inner.x <= outer.x + outer.width - inner.width
+    and outer.y <= inner.y <= outer.y + outer.height - inner.height
+}
+
 // What a screen reader says of the picture.
 pub fn scene(tab: BrowserTab) -> Text { tab.name_of(css("canvas")) }
 

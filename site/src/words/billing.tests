@@ -29,3 +29,7 @@ test "the billing suits the nap" {
   expect headline_at(edit show, Spot { x: 0.0, z: 500.0 }) == "Doze of Destiny"
   expect headline_at(edit show, Hoop.chair.mark()) == "Encore!"
 }
+
+test "a bill comes from the same side, wherever on a ring she lies" {
+  for hoop in Hoop.all { expect (hoop.z - upstage_z).abs() > hoops.mark_radius }
+}
