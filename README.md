@@ -94,6 +94,9 @@ hoop has just seated someone.**
 
 It's also proved that she counts as under a hoop just when her middle is on its ring.
 
+**A bill never covers a cat who naps on a ring, or that hoop.** This is only tested, at 1280 by 800,
+844 by 390 and 390 by 800, with every bill but the one-word encore.
+
 The controls, the figures that the page shows, the posters and the record are only tested. So is that
 the picture comes back after the browser wipes it. The sound's switch is tested, but nothing checks how
 the band sounds. The proofs about flight rely on each mote's traits being from 0 to 1, which is checked

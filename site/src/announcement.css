@@ -25,16 +25,34 @@ h2 {
   text-transform: none;
 }
 
+/* A cat on an upstage ring leaves just under a quarter of the picture free, below her paws. */
 .footlights {
   --away: 100%;
+  --ribbon-type: clamp(0.6rem, min(2.2cqh, 2.8cqw), 1.3rem);
   inset: auto 0 0;
-  gap: 1.2cqh;
-  padding: 1cqh 2cqw;
+  gap: 1cqh 1.5cqw;
+  padding: 0 2cqw 1cqh;
   background: linear-gradient(transparent, rgb(34 6 10 / 0.75) 35%);
 }
 
-.footlights h2 { font-size: min(17cqh, 17cqw) }
-.footlights .ribbon { font-size: clamp(0.6rem, min(2.2cqh, 2.8cqw), 1.3rem) }
+.footlights .ribbon { font-size: var(--ribbon-type); line-height: 1.25 }
+
+/* The lettering gets the height that the two ribbons leave. */
+.footlights h2 { font-size: min(21cqh - 3.5 * var(--ribbon-type), 17cqw) }
+
+/* On a wide stage the ribbons stand beside it, so that it can still tower. */
+@container (aspect-ratio > 3 / 2) {
+  .footlights {
+    --ribbon-type: clamp(0.7rem, 2.2cqh, 1.3rem);
+    grid-template-columns: 1fr max-content 1fr;
+    align-items: center;
+    padding-bottom: 2cqh;
+  }
+
+  .footlights h2 { font-size: min(20cqh, 10cqw) }
+  .footlights .ribbon { justify-self: end; text-wrap: balance }
+  .footlights .puff { justify-self: start }
+}
 
 @container (aspect-ratio < 1) {
   h2 { font-size: min(17cqh, 26cqw) }
