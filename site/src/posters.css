@@ -110,6 +110,10 @@ li b, dt {
 
 .interval h2 { font-size: min(7rem, 16vh) }
 
+@media (height < 500px) {
+  .interval { width: min(44rem, 94vw); padding-block: 0.5em }
+}
+
 dl {
   display: grid;
   grid-template-columns: max-content 1fr;

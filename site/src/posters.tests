@@ -1,5 +1,5 @@
 import test_tabs { BrowserTab, becomes_true, css, open_tab, role, wait }
-import ./helpers { open_basking, open_show, scene }
+import ./helpers { is_inside, open_basking, open_show, scene }
 
 with test_tabs
 
@@ -105,6 +105,17 @@ test "the playbill fits the window" {
     box = tab.bounding_box(css(".playbill"))
     expect box.x >= 0.0 and box.x + box.width <= F64(width)
     expect box.y >= 0.0 and box.y + box.height <= F64(height)
+  }
+}
+
+test "the interval's poster shows whole on a phone" {
+  set_time_limit(4m)
+  tab = open_show()
+  tab.press("p")
+  for (width, height) in [(844, 390), (390, 800)] {
+    tab.resize(width, height)
+    poster = tab.bounding_box(css("dialog"))
+    for part in tab.bounding_boxes(css("dialog > *")) { expect is_inside(part, poster) }
   }
 }
 
