@@ -1,5 +1,5 @@
-import test_tabs { css }
-import ../helpers { Twins }
+import test_tabs { BrowserTab, css }
+import ../helpers { Twins, box_around, is_inside }
 import ../rules/cat { full_heat }
 import ../rules/hoops { Hoop }
 import ../rules/show { Show }
@@ -105,4 +105,22 @@ fn performers_in_view(act: Act, tick: Int) -> List<Pixel> {
   }
 
   places.filter(place => waists.all(waist => (place.x - waist.x).hypot(place.y - waist.y) > 6.0))
+}
+
+// How many hoops are on the stage, with room for a chandelier and its acrobats' limbs.
+fn whole_chandeliers(tab: BrowserTab) -> Int {
+  stage = tab.bounding_box(css(".proscenium"))
+  Hoop.all.count(hoop => is_inside(box_around(tab, hoop.center(), 100.0, 60.0, 110.0), stage))
+}
+
+test "an upright phone shows all seven chandeliers at the curtain call" with test_tabs {
+  set_time_limit(6m)
+  var twins = Twins()
+  tab = copy twins.tab
+  tab.resize(390, 800)
+  for hoop in Hoop.all { fill(edit twins, hoop) }
+
+  twins.pass(4)
+  expect tab.texts(css("h2")) == ["A Triumph!"]
+  expect whole_chandeliers(tab) == 7
 }
