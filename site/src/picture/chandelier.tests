@@ -1,5 +1,5 @@
-import test_tabs { BrowserTab, css }
-import ../helpers { Twins, box_around, is_inside }
+import test_tabs { BoundingBox, BrowserTab, css, wait }
+import ../helpers { Twins, box_around, is_inside, open_show, scene }
 import ../rules/cat { full_heat }
 import ../rules/hoops { Hoop }
 import ../rules/show { Show }
@@ -118,9 +118,55 @@ test "an upright phone shows all seven chandeliers at the curtain call" with tes
   var twins = Twins()
   tab = copy twins.tab
   tab.resize(390, 800)
+  opening = tab.bounding_box(css("canvas"))
   for hoop in Hoop.all { fill(edit twins, hoop) }
 
   twins.pass(4)
   expect tab.texts(css("h2")) == ["A Triumph!"]
   expect whole_chandeliers(tab) == 7
+  expect_whole_finale(tab)
+  expect_new_day(tab, opening)
+}
+
+test "a lost day's curtain call shows all seven hoops too" with test_tabs {
+  set_time_limit(6m)
+  tab = open_show(frame_rate: 2)
+  tab.resize(390, 800)
+  opening = tab.bounding_box(css("canvas"))
+  wait(244s)
+  expect tab.texts(css("h2")) == ["Good Night"]
+  expect_whole_finale(tab)
+  expect_new_day(tab, opening)
+}
+
+fn expect_whole_finale(tab: BrowserTab) {
+  for (width, height) in [
+    (320, 568), (390, 800), (768, 1024), (844, 390), (900, 900), (1280, 800),
+  ] {
+    tab.resize(width, height)
+    expect whole_chandeliers(tab) == 7
+    window = BoundingBox { x: 0.0, y: 0.0, width: F64(width), height: F64(height) }
+    for part in tab.bounding_boxes(css(".proscenium, .curtain-call, .curtain-call > *")) {
+      expect is_inside(part, window)
+    }
+
+    // The picture keeps its shape, and shrinks no more than it must to fit.
+    (picture, stage) = (tab.bounding_box(css("canvas")), tab.bounding_box(css(".proscenium")))
+    expect picture.width.is_near(picture.height * 16.0 / 9.0, 1.0)
+    expect picture.width.is_near(min(stage.width, stage.height * 16.0 / 9.0), 1.0)
+  }
+}
+
+fn expect_new_day(tab: BrowserTab, opening: BoundingBox) {
+  tab.resize(390, 800)
+  tab.click("Play another day")
+  expect tab.bounding_box(css("canvas")) == opening
+
+  wait(1s)
+  (ring, scale) = (lens.on_floor(Hoop.kettle.mark()), opening.width / lens.width)
+  tab.finger_down(css("canvas"), ring.x * scale, ring.y * scale)
+  tab.finger_up()
+  wait(3s)
+  expect scene(tab) == "The cat is napping under the Kettle hoop."
+  expect tab.bounding_box(css("canvas")).x.is_near(195.0 - ring.x * scale, 1.0)
 }
