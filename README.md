@@ -29,8 +29,6 @@ It's written in Stet, whose pages are experimental, and it has been tried only i
 
 - **Must every mote be seated from the shade?** Running along the sun's edge can throw a few through a
   hoop. The most seen is four in a day. Hoops could turn them away while she's in the sun.
-- **Should a phone held upright show all seven chandeliers at the end?** Its picture follows the cat,
-  so it shows about four. It could pan or shrink for the curtain call.
 - **Should B, P and M go by their places, as WASD does?** They go by their letters, so they do nothing
   on a Russian layout. The buttons still work.
 
@@ -96,6 +94,9 @@ It's also proved that she counts as under a hoop just when her middle is on its 
 
 **A bill never covers a cat who naps on a ring, or that hoop.** This is only tested, at 1280 by 800,
 844 by 390 and 390 by 800, with every bill but the one-word encore.
+
+**The curtain call shows all seven hoops at once.** A picture that's too wide shrinks to fit, until the
+next day. This is only tested, won and lost, in six shapes of window.
 
 The controls, the figures that the page shows, the posters and the record are only tested. So is that
 the picture comes back after the browser wipes it. The sound's switch is tested, but nothing checks how

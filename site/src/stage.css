@@ -14,3 +14,18 @@ canvas {
 @container (aspect-ratio > 16 / 9) {
   canvas { left: calc(var(--spare) / 2) }
 }
+
+/* For the curtain call it shrinks instead, and hangs in a gold frame before the curtains. */
+@container (aspect-ratio < 16 / 9) {
+  .finale {
+    --width: 100cqw;
+    top: 50cqh;
+    height: calc(var(--width) * 9 / 16);
+    translate: 0 -50%;
+    box-shadow:
+      0 0 0 2px var(--gold),
+      0 0 0 4px var(--ink),
+      0 0 0 6px var(--gold),
+      0 0 3em 1em var(--ink);
+  }
+}

@@ -16,6 +16,7 @@ pub view Stage() {
   <canvas
     role="img"
     aria-label={describe(game.show)}
+    class.finale={game.phase == :curtain_call}
     style.--cat-across={@cat_across.round_to(4)}
     on.mount={await paint_frames(element)}
     on.pointerdown={controls.press(event)}
