@@ -20,11 +20,15 @@ fn command_for(hoop: Hoop) -> Command<Order> {
   Command { id: Order.perform(hoop), label: hoop.title, keys: "{hoop.number()}" }
 }
 
+fn order_for(edit keyboard: shortcuts.Listener, event: KeyEvent) -> Order? {
+  keyboard.press(event, commands)
+}
+
 var listener = shortcuts.Listener()
 
 pub fn key_down(event: KeyEvent) {
   if event.repeat { return }
-  order = @listener.press(event, commands) else return
+  order = order_for(edit @listener, event) else return
   match order {
     :bask(pace) => game.send_cat_to_sun(pace)
     :mute => band.toggle()
