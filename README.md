@@ -14,6 +14,8 @@ which is four minutes away. The browser remembers your earliest finish.
 | Go to the sun | The Bask ticket | B, or Shift+B to run |
 | Pause, or silence the band | The two small buttons | P, M |
 
+A key that types a letter outside the Latin alphabet counts as the letter in its place on a US keyboard.
+
 A ticket's figure is the warmth to lie down with. It's 15 points more than the least whose column
 reaches its hoop, since shade costs five points a second while the motes climb.
 
@@ -21,7 +23,7 @@ It's written in Stet, whose pages are experimental, and it has been tried only i
 
     stet run --watch    # serves the page
     stet test           # the page's tests need Chromium
-    stet test --scripts # adds the script in test/, which needs Python too
+    stet test --scripts # adds the scripts in test/, which need Python too
     stet prove
     stet release        # writes the site to site/dist
 
@@ -29,8 +31,6 @@ It's written in Stet, whose pages are experimental, and it has been tried only i
 
 - **Must every mote be seated from the shade?** Running along the sun's edge can throw a few through a
   hoop. The most seen is four in a day. Hoops could turn them away while she's in the sun.
-- **Should B, P and M go by their places, as WASD does?** They go by their letters, so they do nothing
-  on a Russian layout. The buttons still work.
 
 ## The rules that it keeps
 

@@ -7,6 +7,13 @@ import driver
 
 CTRL, SHIFT = 2, 8
 
+# A run is over in a second, so the page itself notes what the cat was doing before each change.
+HELPERS = """
+const doings = []
+new MutationObserver(changes => doings.push(...changes.map(change => change.oldValue)))
+  .observe(document, { subtree: true, attributeFilter: ["aria-label"], attributeOldValue: true })
+"""
+
 
 def press(tab, letter, place, modifiers=0):
     for stroke in ["keyDown", "keyUp"]:
@@ -49,9 +56,10 @@ def check(tab):
     for letter, modifiers, gait in [("и", 0, "strolling"), ("И", SHIFT, "running")]:
         press(tab, "4", "Digit4")
         await_cat(tab, "napping under the Colander")
+        tab.run("doings.length = 0")
         press(tab, letter, "KeyB", modifiers)
-        await_cat(tab, gait)
         await_cat(tab, "napping in the sun")
+        assert gait in tab.run("doings.join()"), f"{letter} didn't send her {gait}."
 
 
-driver.run(check)
+driver.run(check, HELPERS)

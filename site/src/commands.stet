@@ -1,4 +1,5 @@
 // The keyboard's shortcuts. The keys that are held down to steer are in controls.stet.
+import unicode
 import widgets/shortcuts { Command }
 import ./band
 import ./game
@@ -21,7 +22,19 @@ fn command_for(hoop: Hoop) -> Command<Order> {
 }
 
 fn order_for(edit keyboard: shortcuts.Listener, event: KeyEvent) -> Order? {
-  keyboard.press(event, commands)
+  keyboard.press(KeyEvent { ..event, key: us_letter(event) else event.key }, commands)
+}
+
+// A key that types a letter of another alphabet counts as the letter in its place on a US keyboard.
+fn us_letter(event: KeyEvent) -> Text? {
+  if not event.key.chars.any(character => is_non_latin_letter(character)) { return none }
+  event.code.strip_prefix("Key")?.lower_ascii()
+}
+
+// Unicode counts some alphabets' vowels as marks, and a few signs such as µ as common letters.
+fn is_non_latin_letter(character: Char) -> Bool {
+  is_letter = unicode.is_letter(character) or unicode.mark_category(character) is not none
+  is_letter and unicode.script(character) is not (:latin | :common | :inherited)
 }
 
 var listener = shortcuts.Listener()
