@@ -31,3 +31,17 @@ test "on every tick of a day, each hoop seats all the motes that rise through it
 
   expect show.outcome() == :triumph and turned_away > 0
 }
+
+test "motes that rise through as she runs off take their seats" {
+  var show = Show()
+  while show.ticks < 600 { show.advance() }
+
+  show.send_cat(Hoop.chair.mark(), :stroll)
+  while show.ticks < 810 { show.advance() }
+
+  expect show.troupe.act(:chair).seated() == 17
+  show.send_cat(sun.center(show.time), :run)
+  while show.ticks < 930 { show.advance() }
+
+  expect show.troupe.act(:chair).seated() == 20
+}
