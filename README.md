@@ -60,9 +60,12 @@ look for each thing on the canvas. Lengths below are the kitchen's, in which the
   the kitchen. A mote stays loose unless it rises through a hoop, from below and inside the rim, and a
   hoop gains nobody unless a mote does that. No hoop loses a performer or takes too many. Each frame
   draws as many specks as there are loose motes, and as many beads as there are seated ones.
-- Only tested: that a hoop seats every mote that rises through it until it's full, on each tick of one
-  day. So is that the specks and beads show in their places, on a rim and in all seven chandeliers, and
-  that those wheel. The cat, the chairs and the acrobats hide the few that are behind them.
+- Only tested: that the specks and beads show in their places, on a rim and in all seven chandeliers,
+  and that those wheel. The cat, the chairs and the acrobats hide the few that are behind them.
+
+**Until the show ends, a hoop with room seats every mote that rises through it.**
+- Proved: on each tick, a hoop gains just as many as rose through it, up to its last seat, wherever the
+  cat is and whatever she's doing.
 
 **Fallen motes wait to be gathered.**
 - Proved: a mote on the floor stays just where it is until the cat's air reaches it. That air goes no

@@ -82,6 +82,22 @@ pub fn Hoop.is_threaded(self, from: Point, to: Point) -> Bool {
   from.y < F64(@height) <= to.y and to.below().distance_to(@mark()) < radius
 }
 
+// The hoops are too far apart to compete for a mote.
+pub proof fn no_mote_threads_two(from: Point, to: Point) {
+  require to.is_indoors()
+  claim every one: Hoop {
+    every other: Hoop {
+      if rises_through(one, from, to) and rises_through(other, from, to) { one == other }
+    }
+  }
+
+  prove every hoop: Hoop {
+    if rises_through(hoop, from, to) {
+      hoop.x - 50.0 < to.x < hoop.x + 50.0 and hoop.z - 50.0 < to.z < hoop.z + 50.0
+    }
+  }
+}
+
 pub proof fn every_hoop_is_in_the_shade(hoop: Hoop, time: Time) {
   claim not sun.shines_on(hoop.mark(), time)
 }

@@ -88,6 +88,14 @@ pub fn Show.advance(edit self) {
     troupe.is_accounted_for(mote, @troupe.loose, @cat, @ticks)
   }
 
+  // Until the show ends, a hoop with room seats every mote that rises through it.
+  claim if old @outcome() is none {
+    every place in 0..7 {
+      @troupe.acts[place].arrivals.size
+        == troupe.seats_due((old @troupe).acts[place], old @troupe.loose, @cat, @ticks)
+    }
+  }
+
   // No hoop loses a performer.
   claim every place in 0..7 {
     @troupe.acts[place].seated() >= (old @troupe).acts[place].seated()

@@ -88,6 +88,12 @@ pub spec fn is_accounted_for(mote: Mote, loose: [Mote], cat: Cat, tick: Int) -> 
     or any kept in loose { identical(kept, drifted(mote, cat, tick)) }
 }
 
+// How many an act should hold, once it has seated all of these motes that rise through and fit.
+pub spec fn seats_due(act: Act, motes: [Mote], cat: Cat, tick: Int) -> Int {
+  risen = motes.count(mote => earns_seat(mote, act.hoop, cat, tick))
+  min(act.arrivals.size + risen, act.hoop.seats)
+}
+
 // Moves every loose mote. While `is_open`, one that rises through a hoop takes a seat there.
 pub fn Troupe.advance(edit self, cat: Cat, tick: Int, is_open: Bool) {
   claim if not is_open { identical(@acts, old @acts) }
@@ -95,6 +101,13 @@ pub fn Troupe.advance(edit self, cat: Cat, tick: Int, is_open: Bool) {
   // No hoop ever loses a performer.
   claim @acts.size == old @acts.size
   claim every index in 0..@acts.size { @acts[index].seated() >= (old @acts)[index].seated() }
+
+  // A hoop with room seats every mote that rises through it, whatever the cat is doing.
+  claim if is_open {
+    every place in 0..7 {
+      @acts[place].arrivals.size == seats_due((old @acts)[place], old @loose, cat, tick)
+    }
+  }
 
   // A hoop is left as it was unless a mote rises through it.
   claim every place in 0..7 {
@@ -112,12 +125,20 @@ pub fn Troupe.advance(edit self, cat: Cat, tick: Int, is_open: Bool) {
       is_accounted_for((old @loose)[done], @loose[index..], cat, tick)
     }
 
+    invariant if is_open {
+      every place in 0..7 {
+        @acts[place].arrivals.size
+          == seats_due((old @acts)[place], (old @loose)[index..], cat, tick)
+      }
+    }
+
     from = copy @loose[index].at
     @loose[index].drift(cat, F64(tick) * tick_seconds)
     prove identical(@loose[index], drifted((old @loose)[index], cat, tick))
     if not is_open or @loose[index].is_fallen() { continue }
 
     to = @loose[index].at
+    proof hoops.no_mote_threads_two(from, to)
     caught_by = @acts.find_where(act => act.hoop.is_threaded(from, to) and not act.is_full())
     if caught_by is some(act) {
       @acts[act].arrivals.push(tick)
