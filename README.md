@@ -27,11 +27,6 @@ It's written in Stet, whose pages are experimental, and it has been tried only i
     stet prove
     stet release        # writes the site to site/dist
 
-## Questions for the owner
-
-- **Must every mote be seated from the shade?** Running along the sun's edge can throw a few through a
-  hoop. The most seen is four in a day. Hoops could turn them away while she's in the sun.
-
 ## The rules that it keeps
 
 The proofs are about the simulation, a tick at a time, and about which things a frame draws. None
@@ -63,7 +58,8 @@ look for each thing on the canvas. Lengths below are the kitchen's, in which the
 - Only tested: that the specks and beads show in their places, on a rim and in all seven chandeliers,
   and that those wheel. The cat, the chairs and the acrobats hide the few that are behind them.
 
-**Until the show ends, a hoop with room seats every mote that rises through it.**
+**Until the show ends, a hoop with room seats every mote that rises through it.** So a stray that she
+throws through a hoop from the sun's edge keeps its seat.
 - Proved: on each tick, a hoop gains just as many as rose through it, up to its last seat, wherever the
   cat is and whatever she's doing.
 
@@ -73,12 +69,12 @@ look for each thing on the canvas. Lengths below are the kitchen's, in which the
 - Only tested: that a mote left in the air comes down, and that it can be gathered again, even from a
   corner.
 
-**Every hoop can be filled before sunset.**
+**Every hoop can be filled before sunset.** This means that the day can be won from its start. A
+dawdler may run out of sun.
 - This is tested, by playing. Every day starts from the same kitchen and has no chance in it, and a
   scripted understudy, who can only send the cat strolling, fills all seven in under half of it. Page
   tests do it with the keys, and see the day begin alike at three frame rates. Other tests win after a
-  minute of random mischief, and fill any one hoop in the last ninety seconds. You can still run out of
-  day.
+  minute of random mischief, and fill any one hoop in the last ninety seconds.
 - Proved: there are motes enough for every seat, a fully warm cat's column rises past every hoop, and
   a ticket's figure is 15 over the least whole percentage that does. The day is a triumph just when
   all seven are full, and otherwise ends at sunset. A result stands once it's reached, and so does
