@@ -3,7 +3,7 @@
 A game on a web page. You are Madame Marmalade, a cat, and a thousand specks of dust are your
 acrobats. Bask in the sun to warm your fur, stroll into the shade with the troupe trailing behind, and
 nap under a hoop so that your warm air lifts them through it. Fill all seven hoops before sunset,
-which is four minutes away. The browser remembers your earliest finish.
+which is four minutes away. The browser remembers your earliest finish on each of the season's days.
 
 | To | Pointer or finger | Keys |
 |-|-|-|
@@ -18,6 +18,32 @@ A key that types a letter outside the Latin alphabet counts as the letter in its
 
 A ticket's figure is the warmth to lie down with. It's 15 points more than the least whose column
 reaches its hoop, since shade costs five points a second while the motes climb.
+
+## The season
+
+| Day | Clouds | Mice |
+|-|-|-|
+| Opening Day | | |
+| Passing Clouds | 20 minutes | |
+| Spring Cleaning | | Yes |
+| The Grand Gala | 25 minutes | Yes |
+
+Minutes are the kitchen clock's. Every day has the same kitchen and starting dust, and no chance in it.
+
+- **A cloud** covers the sun on every hour from 10 am to 6 pm, and the whole floor is then shade. Off
+  the rings, it gets its own bills, and the ringmaster says when it ends. On a ring he talks about the
+  hoop, as on any day.
+- **The mice** set out from the left wall at half past every hour from 9:30 am to 6:30 pm, and reach the
+  right one in 15 minutes. They push each fallen mote that they come to, at its own depth, unless it's
+  within reach of the cat's air. One that lands behind them stays there until their next crossing.
+- **The forecast,** beside the clock, names the next cloud, sun or mice. There's none once the show has
+  ended. The mice then leave, and a cloud stays where it is, as the sun does.
+- **Winning a day opens the next.** The playbill goes up with the first day not yet won chosen, or else
+  the Gala.
+- **A record** is kept from the moment of the win, and one from before there was a season is Opening
+  Day's. If the browser can't save, records and open days last for that visit.
+
+## Running it
 
 It's written in Stet, whose pages are experimental, and it has been tried only in Chromium.
 
