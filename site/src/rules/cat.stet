@@ -1,5 +1,6 @@
 // The cat, who goes where she's sent, lies down when she gets there, and warms in the sun.
 import ./room { Spot }
+import ./season { Day }
 import ./sun { Time, tick_seconds }
 
 pub const full_heat = 1200
@@ -74,21 +75,21 @@ pub fn Cat.halt(edit self) {
   @errand = none
 }
 
-pub fn Cat.advance(edit self, time: Time) {
+pub fn Cat.advance(edit self, day: Day, time: Time) {
   // She gains heat only in sunlight.
-  claim if @heat > old @heat { sun.shines_on(@at, time) }
+  claim if @heat > old @heat { sun.shines_on(@at, day, time) }
 
   // Basking always warms her and the shade always cools her, as far as her heat can go.
-  claim if sun.shines_on(@at, time) and @posture() == :napping {
+  claim if sun.shines_on(@at, day, time) and @posture() == :napping {
     @heat > old @heat or @heat == full_heat
   }
 
-  claim if not sun.shines_on(@at, time) { @heat < old @heat or @heat == 0 }
+  claim if not sun.shines_on(@at, day, time) { @heat < old @heat or @heat == 0 }
 
   earlier_naps = @naps
   if @errand is some(errand) { @walk(copy errand) } else { @settle() }
 
-  if not sun.shines_on(@at, time) {
+  if not sun.shines_on(@at, day, time) {
     @heat = max(@heat - shade_loss, 0)
   } else if @posture() == :napping {
     @heat = min(@heat + basking_gain, full_heat)

@@ -3,7 +3,7 @@ const sunny = Spot { x: 0.0, z: 270.0 }
 const shady = Spot { x: 0.0, z: 20.0 }
 
 fn pass(edit cat: Cat, ticks: Int) {
-  for _ in 0..ticks { cat.advance(midday) }
+  for _ in 0..ticks { cat.advance(:opening_day, midday) }
 }
 
 test "she goes where she's sent, and takes one nap there" {
@@ -29,7 +29,7 @@ test "seven seconds of sun warm her fully, and twenty of shade leave her cold" {
   var cat = Cat(sunny)
   pass(edit cat, 420)
   expect cat.heat == full_heat
-  for _ in 0..1199 { cat.advance(sun.sunset) }
+  for _ in 0..1199 { cat.advance(:opening_day, sun.sunset) }
   expect cat.heat == 1
 }
 

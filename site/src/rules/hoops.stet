@@ -2,6 +2,7 @@
 import ./air
 import ./cat { Cat, Heat, full_heat }
 import ./room { Point, Spot }
+import ./season { Day }
 import ./sun { Time }
 
 pub table Hoop | title: Str   | x: F64 | z: F64 | height: Int | seats: Int {
@@ -98,8 +99,8 @@ pub proof fn no_mote_threads_two(from: Point, to: Point) {
   }
 }
 
-pub proof fn every_hoop_is_in_the_shade(hoop: Hoop, time: Time) {
-  claim not sun.shines_on(hoop.mark(), time)
+pub proof fn every_hoop_is_in_the_shade(hoop: Hoop, day: Day, time: Time) {
+  claim not sun.shines_on(hoop.mark(), day, time)
 }
 
 // A cold cat's paws send no mote above 160.

@@ -14,7 +14,7 @@ fn mote_at(x: F64, traits: Traits) -> Mote {
 
 fn warm_cat() -> Cat {
   var cat = Cat(sunny)
-  while cat.heat < full_heat { cat.advance(midday) }
+  while cat.heat < full_heat { cat.advance(:opening_day, midday) }
   cat
 }
 
@@ -22,7 +22,7 @@ fn warm_cat() -> Cat {
 fn fly(edit mote: Mote, edit cat: Cat, ticks: Int, time: sun.Time = midday) -> F64 {
   var highest = 0.0
   for tick in 0..ticks {
-    cat.advance(time)
+    cat.advance(:opening_day, time)
     mote.drift(cat, F64(tick) * tick_seconds)
     highest = max(highest, mote.at.y)
   }
@@ -75,7 +75,7 @@ test "a mote falls as the cat cools, waits, and can be lifted again" (traits: Tr
 test "a mote rides to about the top of the column, whatever its height" (traits: Traits) {
   (heat, top) = each((420, 245.0), (600, 350.0), (900, 525.0), (1200, 700.0))
   var cat = warm_cat(), mote = mote_at(20.0, traits), highest = 0.0
-  while cat.heat > heat { cat.advance(sun.sunset) }
+  while cat.heat > heat { cat.advance(:opening_day, sun.sunset) }
 
   for tick in 0..900 {
     mote.drift(cat, F64(tick) * tick_seconds)

@@ -1,6 +1,7 @@
-// One day's performance. The same seed and the same orders always give the same day.
+// One day's performance. The same day, seed and orders always give the same show.
 import ./cat { Cat, Pace, full_heat }
 import ./room { Spot }
+import ./season { Day }
 import ./sun { Time, sunset }
 import ./troupe { Troupe }
 
@@ -11,6 +12,7 @@ const wings = Spot { x: -600.0, z: 330.0 }
 pub type Outcome = triumph | nightfall
 
 pub type Show {
+  pub readonly day: Day,
   pub readonly cat: Cat,
   pub readonly troupe: Troupe,
   // The time of day and the count of naps stop when the show ends. The ticks go on, and so do the
@@ -21,8 +23,13 @@ pub type Show {
 }
   // The page can change a show only by its methods, so these cover any order that's added later.
   claim every method {
-    if @cat.heat > old @cat.heat { sun.shines_on(@cat.at, @time) }
+    if @cat.heat > old @cat.heat { sun.shines_on(@cat.at, @day, @time) }
   }
+  // She never gains heat under a cloud.
+  claim every method {
+    if sun.is_under_cloud(@day, @time) { @cat.heat <= old @cat.heat }
+  }
+  claim every method { @day == old @day }
   claim every method except [advance] { identical(@troupe, old @troupe) and @time == old @time }
   // She remembers the heat that a nap began with, for as long as it lasts.
   claim every method {
@@ -33,12 +40,12 @@ pub type Show {
   }
 
 // The cat makes her own entrance, from the wings into the sun.
-pub fn Show.new(seed: Int = house_seed) -> Show {
-  claim result.cat.heat == 0 and result.time == 0
+pub fn Show.new(day: Day = :opening_day, seed: Int = house_seed) -> Show {
+  claim result.day == day and result.cat.heat == 0 and result.time == 0
 
   var cat = Cat(wings)
   cat.send(sun.center(0), :stroll)
-  Show { cat, troupe: Troupe(seed) }
+  Show { day, cat, troupe: Troupe(seed) }
 }
 
 pub fn Show.outcome(self) -> Outcome? {
@@ -52,7 +59,9 @@ pub fn Show.outcome(self) -> Outcome? {
 
 pub fn Show.seconds(self) -> F64 { F64(@ticks) * sun.tick_seconds }
 
-pub fn Show.is_cat_in_sun(self) -> Bool { sun.shines_on(@cat.at, @time) }
+pub fn Show.is_cat_in_sun(self) -> Bool { sun.shines_on(@cat.at, @day, @time) }
+
+pub fn Show.is_clouded(self) -> Bool { sun.is_clouded(@day, @time) }
 
 pub fn Show.send_cat(edit self, to: Spot, pace: Pace) {
   claim @cat.heat == old @cat.heat
@@ -68,14 +77,14 @@ pub fn Show.halt_cat(edit self) {
 
 pub fn Show.advance(edit self) {
   // The cat gains heat only where the sun is shining now.
-  claim if @cat.heat > old @cat.heat { sun.shines_on(@cat.at, @time) }
+  claim if @cat.heat > old @cat.heat { sun.shines_on(@cat.at, @day, @time) }
 
   // On every tick, a nap there warms her and the shade cools her, as far as her heat can go.
-  claim if sun.shines_on(@cat.at, @time) and @cat.posture() == :napping {
+  claim if sun.shines_on(@cat.at, @day, @time) and @cat.posture() == :napping {
     @cat.heat > old @cat.heat or @cat.heat == full_heat
   }
 
-  claim if not sun.shines_on(@cat.at, @time) { @cat.heat < old @cat.heat or @cat.heat == 0 }
+  claim if not sun.shines_on(@cat.at, @day, @time) { @cat.heat < old @cat.heat or @cat.heat == 0 }
 
   // A result, once reached, stands.
   claim if old @outcome() is not none { @outcome() == old @outcome() and @time == old @time }
@@ -104,7 +113,7 @@ pub fn Show.advance(edit self) {
   is_open = @outcome() is none
   @ticks += 1
   if is_open { @time += 1 }
-  @cat.advance(@time)
+  @cat.advance(@day, @time)
   if is_open { @naps = @cat.naps }
   @troupe.advance(@cat, @ticks, is_open)
 }

@@ -99,7 +99,7 @@ fn warmth_on_arrival(show: Show, hoop: Hoop) -> Int {
   scout.send(hoop.mark(), :stroll)
   while scout.posture() != :napping {
     time += 1
-    scout.advance(time)
+    scout.advance(:opening_day, time)
   }
 
   scout.warmth_percent()
@@ -119,4 +119,26 @@ test "a cat who strolls from the sun, and lies down with just what a ticket asks
   show.send_cat(hoop.mark(), :stroll)
   pass(edit show, 15)
   expect show.troupe.act(hoop).seated() > 0
+}
+
+// Plays on until the tick on which the clock first shows this.
+fn pass_until(edit show: Show, clock: Str) {
+  while sun.clock_text(show.time) != clock {
+    expect show.outcome() is none
+    show.advance()
+  }
+}
+
+test "a cloud cools a basking cat as any shade does, and the sun then warms her again" {
+  var show = Show(:passing_clouds)
+  for (clock, warmth) in [("9:59 am", 100), ("10:10 am", 79), ("10:20 am", 60), ("10:27 am", 100)] {
+    pass_until(edit show, clock)
+    expect show.cat.warmth_percent() == warmth
+  }
+}
+
+test "the Gala's longer cloud takes half of her warmth" {
+  var show = Show(:grand_gala)
+  pass_until(edit show, "10:25 am")
+  expect show.cat.warmth_percent() == 50
 }

@@ -1,12 +1,14 @@
-// The day's clock, and the patch of sunlight that the window throws on the floor.
+// The day's clock, the patch of sunlight that the window throws on the floor, and the clouds.
 import ./room { Spot }
+import ./season { Day }
 
 pub const ticks_per_second = 60
 pub const tick_seconds = 1.0 / 60.0
 
 // The day runs from nine in the morning to seven in the evening, and takes four minutes to play.
 const opening_hour = 9
-const ticks_per_minute = 24
+pub const ticks_per_minute = 24
+pub const ticks_per_hour = 60 * ticks_per_minute
 pub const sunset = 14_400
 
 // The ticks since the curtain rose.
@@ -31,16 +33,35 @@ pub fn patch_spot(time: Time, across: F64, forward: F64) -> Spot {
   Spot { x: middle_at(time, z) + (across * 2.0 - 1.0) * half_breadth, z }
 }
 
-pub fn shines_on(spot: Spot, time: Time) -> Bool {
-  claim if time == sunset { not result }
+// What the claims mean by a cloud. It goes by the clock's face, with figures of its own.
+pub spec fn is_under_cloud(day: Day, time: Int) -> Bool {
+  (hour, minute) = (9 + time / 1440, time / 24 % 60)
+  10 <= hour <= 18 and minute < [0, 20, 0, 25][Int(day)]
+}
+
+pub fn cloud_ticks(day: Day) -> Int { day.cloud_minutes * ticks_per_minute }
+
+// A cloud comes on every hour between the day's first and sunset.
+pub fn is_clouded(day: Day, time: Time) -> Bool {
+  claim result == is_under_cloud(day, time)
+
+  ticks_per_hour <= time < sunset and time % ticks_per_hour < cloud_ticks(day)
+}
+
+pub fn shines_on(spot: Spot, day: Day, time: Time) -> Bool {
+  claim if time == sunset or is_under_cloud(day, time) { not result }
 
   // The patch is 270 wide and 200 deep, and its slant swings evenly through the day.
   spec aside = (spot.x - (F64(time) / 7200.0 - 1.0) * 1.35 * spot.z).abs()
   claim if result { 170.0 <= spot.z <= 370.0 }
-  claim if spot.is_indoors() and 170.0 <= spot.z <= 370.0 and time < sunset {
+  claim if spot.is_indoors()
+      and 170.0 <= spot.z <= 370.0
+      and time < sunset
+      and not is_under_cloud(day, time) {
     if result { aside < 135.001 } else { aside > 134.999 }
   }
 
+  if is_clouded(day, time) { return false }
   is_in_lane = far_edge <= spot.z <= near_edge
   time < sunset and is_in_lane and (spot.x - middle_at(time, spot.z)).abs() <= half_breadth
 }

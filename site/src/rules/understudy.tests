@@ -39,7 +39,7 @@ test "at any hour, a stroll from the sun brings enough heat to reach any hoop" {
     while cat.at != hoop.mark() or cat.posture() != :napping {
       if cat.heat == full_heat { cat.send(hoop.mark(), :stroll) }
       time += 1
-      cat.advance(time)
+      cat.advance(:opening_day, time)
     }
 
     expect air.column_height(cat.heat) > hoop.height

@@ -1,0 +1,8 @@
+// The season's four days, and the troubles that each one has.
+
+pub table Day     | title: Str        | cloud_minutes: Int | has_mice: Bool {
+  opening_day     | "Opening Day"     | 0                  | false
+  passing_clouds  | "Passing Clouds"  | 20                 | false
+  spring_cleaning | "Spring Cleaning" | 0                  | true
+  grand_gala      | "The Grand Gala"  | 25                 | true
+}
