@@ -1,6 +1,7 @@
-// One speck of dust, and how it rides the air.
+// One speck of dust, and how it rides the air or is swept along the floor.
 import ./air { Flair }
 import ./cat { Cat }
+import ./mice { Stroke }
 import ./room { Point, Spot }
 import ./sun { tick_seconds }
 
@@ -83,6 +84,31 @@ pub fn Mote.drift(edit self, cat: Cat, seconds: F64) {
   prove -200.0 <= @velocity.y <= 381.0
   proof coasts_no_higher(@at.y, old @velocity.y, @velocity.y)
   @at = @at.plus(@velocity.times(tick_seconds)).kept_indoors()
+}
+
+// Whether the brooms have this mote to push: it's on the floor in their way, and the cat's air
+// hasn't got it.
+pub fn Mote.is_swept_by(self, stroke: Stroke, cat: Cat) -> Bool {
+  claim result
+    == (@at.y == 0.0
+      and stroke.from <= @at.x < stroke.to
+      and not room.is_within(@at, air.reach(cat), cat.at))
+
+  @is_fallen() and stroke.from <= @at.x < stroke.to and not @is_stirred_by(cat)
+}
+
+// A tick of its life, in which either the brooms move it or the air does.
+pub fn Mote.advance(edit self, cat: Cat, seconds: F64, stroke: Stroke?) {
+  claim if stroke is some(strip) and old @is_swept_by(strip, cat) {
+    identical(@at, Point { ..old @at, x: strip.to })
+  }
+
+  if stroke is some(strip) and @is_swept_by(strip, cat) {
+    @at.x = strip.to
+    @velocity = Point {}
+  } else {
+    @drift(cat, seconds)
+  }
 }
 
 // Moving paws bounce dust off the floor at this speed, which takes it no higher than the cat's hat.

@@ -1,5 +1,6 @@
 // One day's performance. The same day, seed and orders always give the same show.
 import ./cat { Cat, Pace, full_heat }
+import ./mice
 import ./room { Spot }
 import ./season { Day }
 import ./sun { Time, sunset }
@@ -92,9 +93,15 @@ pub fn Show.advance(edit self) {
   // Until then the sun moves on, a tick at a time, and every nap is counted.
   claim if old @outcome() is none { @time == old @time + 1 and @naps == @cat.naps }
 
-  // The motes ride the air of the cat as she is now.
+  // The motes ride the air of the cat as she is now, and the mice sweep only until the show ends.
   claim every mote in old @troupe.loose {
-    troupe.is_accounted_for(mote, @troupe.loose, @cat, @ticks)
+    troupe.is_accounted_for(
+      mote,
+      @troupe.loose,
+      @cat,
+      @ticks,
+      if old @outcome() is none { mice.stroke(@day, @time) } else { none },
+    )
   }
 
   // Until the show ends, a hoop with room seats every mote that rises through it.
@@ -115,5 +122,5 @@ pub fn Show.advance(edit self) {
   if is_open { @time += 1 }
   @cat.advance(@day, @time)
   if is_open { @naps = @cat.naps }
-  @troupe.advance(@cat, @ticks, is_open)
+  @troupe.advance(@cat, @ticks, is_open, if is_open { mice.stroke(@day, @time) } else { none })
 }

@@ -1,4 +1,5 @@
 import ./hoops { Hoop }
+import ./rehearsals { pass_until }
 import ./troupe { Census }
 
 fn pass(edit show: Show, seconds: Int) {
@@ -119,14 +120,6 @@ test "a cat who strolls from the sun, and lies down with just what a ticket asks
   show.send_cat(hoop.mark(), :stroll)
   pass(edit show, 15)
   expect show.troupe.act(hoop).seated() > 0
-}
-
-// Plays on until the tick on which the clock first shows this.
-fn pass_until(edit show: Show, clock: Str) {
-  while sun.clock_text(show.time) != clock {
-    expect show.outcome() is none
-    show.advance()
-  }
 }
 
 test "a cloud cools a basking cat as any shade does, and the sun then warms her again" {

@@ -4,6 +4,7 @@ import random { Rng }
 import ./air { Flair }
 import ./cat { Cat }
 import ./hoops { Hoop }
+import ./mice { Stroke }
 import ./mote { Mote }
 import ./room { Spot }
 import ./sun { tick_seconds }
@@ -79,13 +80,38 @@ pub fn drifted(mote: Mote, cat: Cat, tick: Int) -> Mote {
   next
 }
 
+// A mote as this tick leaves it, when the mice may be sweeping. Only the claims use this.
+pub fn moved(mote: Mote, cat: Cat, tick: Int, stroke: Stroke?) -> Mote {
+  var next = copy mote
+  next.advance(cat, F64(tick) * tick_seconds, stroke)
+  next
+}
+
+// All that the mice can ever do to a mote is to slide a fallen one to the right.
+pub proof fn mice_only_slide_fallen_motes(mote: Mote, cat: Cat, tick: Int, stroke: Stroke?) {
+  spec next = moved(mote, cat, tick, stroke)
+  spec is_slid = mote.at.y == 0.0
+    and next.at.y == 0.0
+    and next.at.z == mote.at.z
+    and next.at.x > mote.at.x
+    and identical(next.flair, mote.flair)
+  claim identical(next, drifted(mote, cat, tick))
+    or (is_slid and stroke is not none and not mote.is_stirred_by(cat))
+}
+
 pub spec fn earns_seat(mote: Mote, hoop: Hoop, cat: Cat, tick: Int) -> Bool {
   hoops.rises_through(hoop, mote.at, drifted(mote, cat, tick).at)
 }
 
-pub spec fn is_accounted_for(mote: Mote, loose: [Mote], cat: Cat, tick: Int) -> Bool {
+pub spec fn is_accounted_for(
+  mote: Mote,
+  loose: [Mote],
+  cat: Cat,
+  tick: Int,
+  stroke: Stroke?,
+) -> Bool {
   (any hoop: Hoop { earns_seat(mote, hoop, cat, tick) })
-    or any kept in loose { identical(kept, drifted(mote, cat, tick)) }
+    or any kept in loose { identical(kept, moved(mote, cat, tick, stroke)) }
 }
 
 // How many an act should hold, once it has seated all of these motes that rise through and fit.
@@ -95,7 +121,7 @@ pub spec fn seats_due(act: Act, motes: [Mote], cat: Cat, tick: Int) -> Int {
 }
 
 // Moves every loose mote. While `is_open`, one that rises through a hoop takes a seat there.
-pub fn Troupe.advance(edit self, cat: Cat, tick: Int, is_open: Bool) {
+pub fn Troupe.advance(edit self, cat: Cat, tick: Int, is_open: Bool, stroke: Stroke?) {
   claim if not is_open { identical(@acts, old @acts) }
 
   // No hoop ever loses a performer.
@@ -115,14 +141,14 @@ pub fn Troupe.advance(edit self, cat: Cat, tick: Int, is_open: Bool) {
       or any mote in old @loose { earns_seat(mote, @acts[place].hoop, cat, tick) }
   }
 
-  // A mote that rises through no hoop is still loose, just where its own flight took it.
-  claim every mote in old @loose { is_accounted_for(mote, @loose, cat, tick) }
+  // A mote that rises through no hoop is still loose, just where the air or the brooms took it.
+  claim every mote in old @loose { is_accounted_for(mote, @loose, cat, tick, stroke) }
 
   for index in reverse 0..@loose.size {
     // Going backward, a seated mote's gap is filled by one that has already moved.
     invariant every waiting in 0..index { identical(@loose[waiting], (old @loose)[waiting]) }
     invariant every done in index..(old @loose).size {
-      is_accounted_for((old @loose)[done], @loose[index..], cat, tick)
+      is_accounted_for((old @loose)[done], @loose[index..], cat, tick, stroke)
     }
 
     invariant if is_open {
@@ -133,8 +159,8 @@ pub fn Troupe.advance(edit self, cat: Cat, tick: Int, is_open: Bool) {
     }
 
     from = copy @loose[index].at
-    @loose[index].drift(cat, F64(tick) * tick_seconds)
-    prove identical(@loose[index], drifted((old @loose)[index], cat, tick))
+    @loose[index].advance(cat, F64(tick) * tick_seconds, stroke)
+    prove identical(@loose[index], moved((old @loose)[index], cat, tick, stroke))
     if not is_open or @loose[index].is_fallen() { continue }
 
     to = @loose[index].at
