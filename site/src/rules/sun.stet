@@ -48,6 +48,15 @@ pub fn is_clouded(day: Day, time: Time) -> Bool {
   ticks_per_hour <= time < sunset and time % ticks_per_hour < cloud_ticks(day)
 }
 
+// When the cloud that's over the sun will have gone.
+pub fn cloud_ends(day: Day, time: Time) -> Time {
+  require is_clouded(day, time)
+  claim result > time and not is_under_cloud(day, result)
+  claim every tick in time..result { is_under_cloud(day, tick) }
+
+  time - time % ticks_per_hour + cloud_ticks(day)
+}
+
 pub fn shines_on(spot: Spot, day: Day, time: Time) -> Bool {
   claim if time == sunset or is_under_cloud(day, time) { not result }
 

@@ -1,6 +1,7 @@
 // The cat's billing. Every nap is announced, in words that suit where she takes it.
 import ../rules/hoops { Hoop }
 import ../rules/show { Show }
+import ../rules/sun
 
 pub data Bill { number: Int, headline: Text, puff: Text, is_upstage: Bool }
 
@@ -25,6 +26,13 @@ const in_the_shade = [
   ("A Daring Pause", "Performed with all four of them"),
 ]
 
+const under_a_cloud = [
+  ("The Great Eclipse", "She has sent the sun out of the room"),
+  ("Cloud Nine", "One for each of her lives"),
+  ("The Silver Lining", "Sleeps on, in the very teeth of the weather"),
+  ("Overcast Opus", "The sun is indisposed. The cat will go on"),
+]
+
 const too_cool = [
   ("The Tepid Terror", "All of the grandeur, with none of the heat"),
   ("A Cold Open", "The artiste is saving her warmth for a better house"),
@@ -47,6 +55,10 @@ pub fn for_nap(show: Show) -> Bill {
       == (show.cat.heat < 12 * hoops.figure(hoop))
   }
 
+  // A bill is a cloudy one just when she's off the rings and under a cloud.
+  claim under_a_cloud.any(cloudy => cloudy.0 == result.headline)
+    == (hoops.above(show.cat.at) is none and sun.is_under_cloud(show.day, show.time))
+
   (headline, puff) = wording(show)
   Bill { number: show.cat.naps, headline, puff, is_upstage: show.cat.at.z < upstage_z }
 }
@@ -54,7 +66,11 @@ pub fn for_nap(show: Show) -> Bill {
 fn wording(show: Show) -> (Str, Str) {
   earlier_naps = show.cat.naps - 1
   if show.is_cat_in_sun() { return in_the_sun[earlier_naps % in_the_sun.size] }
-  hoop = hoops.above(show.cat.at) else return in_the_shade[earlier_naps % in_the_shade.size]
+  hoop = hoops.above(show.cat.at) else {
+    if show.is_clouded() { return under_a_cloud[earlier_naps % under_a_cloud.size] }
+    return in_the_shade[earlier_naps % in_the_shade.size]
+  }
+
   if show.troupe.act(hoop).is_full() { return ("Encore!", "She rests upon her laurels") }
   if hoop.is_warm_enough(show.cat.heat) {
     turn_under(hoop)

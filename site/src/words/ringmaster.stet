@@ -69,7 +69,11 @@ fn cheer(hoop: Hoop) -> Text { "Up they go, through the {hoop.title} hoop!" }
 
 fn too_cool(hoop: Hoop) -> Text { "Too cool to reach the {hoop.title}. Go and bask." }
 
-fn at_rest(show: Show) -> Str {
+fn at_rest(show: Show) -> Text {
+  if show.is_clouded() {
+    return "A cloud! The sun is back at {sun.clock_text(sun.cloud_ends(show.day, show.time))}."
+  }
+
   if not show.is_cat_in_sun() { return "No warmth to be had here. Try a ring, or the sun." }
   if show.cat.heat < full_heat { return "She basks. Her fur warms, and the dust rises…" }
   "Piping hot! Send her to a numbered ring."

@@ -1,4 +1,6 @@
+import ../rules/rehearsals { pass_until }
 import ../rules/room { Spot }
+import ../rules/season { Day }
 import ./billing
 import ./tickets
 
@@ -123,5 +125,32 @@ test "while she settles he goes by her warmth, and thinks again if it falls belo
   expect turning_points(edit show)[..2] == [
     (68, 0, "Up they go, through the Kettle hoop!", true),
     (67, 0, "Too cool to reach the Kettle. Go and bask.", false),
+  ]
+}
+
+test "while she rests under a cloud, he says when it ends" {
+  (day, hour, back) = each(
+    (Day.passing_clouds, "10:00 am", "10:20 am"),
+    (Day.grand_gala, "12:00 pm", "12:25 pm"),
+    (Day.grand_gala, "6:00 pm", "6:25 pm"),
+  )
+  var show = Show(day)
+  pass_until(edit show, hour)
+  while sun.clock_text(show.time) != back {
+    expect remark(show) == "A cloud! The sun is back at {back}."
+    show.advance()
+  }
+
+  expect not remark(show).contains("cloud")
+}
+
+test "under a cloud he still talks of a stroll, and of the hoop whose ring she's on" {
+  var show = Show(:passing_clouds)
+  pass_until(edit show, "10:00 am")
+  show.send_cat(Hoop.kettle.mark(), :stroll)
+  expect heard(edit show, 7) == [
+    "She strolls, and the troupe trails after her.",
+    "Up they go, through the Kettle hoop!",
+    "Bravo! The Kettle is full. Back to the sun!",
   ]
 }
