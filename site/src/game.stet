@@ -104,7 +104,7 @@ task take_down_bill {
 task close_the_show {
   run while @is_over and @phase == :performance
 
-  if @show.outcome() == :triumph { scrapbook.note_triumph(@show.time) }
+  if @show.outcome() == :triumph { scrapbook.note_triumph(@show.day, @show.time) }
   await sleep(3s)
   @phase = :curtain_call
 }

@@ -71,7 +71,9 @@ pub view CurtainCall() {
     <div role="status">
       <p class="summary">{@notice.summary}</p>
       <p class="starring">{@notice.review}</p>
-      if scrapbook.earliest_triumph is some(time) { <p>"House record: {sun.clock_text(time)}"</p> }
+      if scrapbook.records.of(game.show.day) is some(time) {
+        <p>"House record: {sun.clock_text(time)}"</p>
+      }
     </div>
     <button class="primary" autofocus on.click={game.raise_curtain()}>"Play another day"</button>
   </section>

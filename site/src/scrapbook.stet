@@ -1,15 +1,20 @@
-// The earliest that this browser has seen every hoop filled.
-import json { Json }
+// The earliest that this browser has seen every hoop filled, on each day.
 import storage
+import ./rules/records { Records }
+import ./rules/season { Day }
 import ./rules/sun { Time }
 
-data Clippings { earliest_triumph: Time? = none }
-Clippings is Json
+live saved = storage.slot("scrapbook", Records {})
 
-live clippings = storage.slot("scrapbook", Clippings {})
+// These count even if the browser can't save them.
+var this_visit = Records {}
 
-pub live earliest_triumph = @clippings.value.earliest_triumph
+pub live records = @saved.value.merged_with(@this_visit)
 
-pub fn note_triumph(time: Time) {
-  @clippings.change(it => it.earliest_triumph = min(time, it.earliest_triumph else time))
+pub fn note_triumph(day: Day, time: Time) {
+  @this_visit.note_triumph(day, time)
+
+  // A win that couldn't be saved earlier gets another try.
+  wins = copy @this_visit
+  @saved.change(it => it = it.merged_with(wins))
 }

@@ -16,7 +16,8 @@ test "the floor looks sunny just where it would warm the cat" with test_tabs {
   for across in shares {
     for forward in shares {
       spot = sun.patch_spot(twins.show.time, across, forward)
-      expect (twins.color_at(lens.on_floor(spot)).r > 210) == sun.shines_on(spot, twins.show.day, twins.show.time)
+      expect (twins.color_at(lens.on_floor(spot)).r > 210)
+        == sun.shines_on(spot, twins.show.day, twins.show.time)
     }
   }
 }

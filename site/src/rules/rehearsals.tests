@@ -21,7 +21,9 @@ pub fn take_hoops(edit show: Show, order: [Hoop], glance: Int = 1) {
       while is_wanting(show, hoop) and show.cat.heat < full_heat { pass_open(edit show, glance) }
 
       show.send_cat(hoop.mark(), :stroll)
-      while is_wanting(show, hoop) and hoop.is_in_reach_of(show.cat) { pass_open(edit show, glance) }
+      while is_wanting(show, hoop) and hoop.is_in_reach_of(show.cat) {
+        pass_open(edit show, glance)
+      }
     }
   }
 }

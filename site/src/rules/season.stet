@@ -6,3 +6,9 @@ pub table Day     | title: Str        | cloud_minutes: Int | has_mice: Bool {
   spring_cleaning | "Spring Cleaning" | 0                  | true
   grand_gala      | "The Grand Gala"  | 25                 | true
 }
+
+// The day that winning this one opens.
+pub fn Day.next(self) -> Day? { Day.all.get(Int(self) + 1) }
+
+// The day that has to be won to open this one.
+pub fn Day.previous(self) -> Day? { Day.all.get(Int(self) - 1) }
