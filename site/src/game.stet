@@ -1,6 +1,7 @@
 // The show that's on, and the clock that drives it.
 import ./rules/cat { Pace }
 import ./rules/room { Spot }
+import ./rules/season { Day }
 import ./rules/show { Show }
 import ./rules/sun
 import ./rules/understudy { Understudy }
@@ -30,9 +31,9 @@ var steering: Steering? = none
 
 live is_over = @show.outcome() is not none
 
-pub fn raise_curtain() {
+pub fn raise_curtain(day: Day) {
   @phase = :performance
-  @show = Show()
+  @show = Show(day)
   @bill = none
   @steering = none
 }

@@ -2,6 +2,7 @@ import test_tabs { BoundingBox, BrowserTab, TestColor, css, open_tab, wait }
 import ./picture/lens { Pixel }
 import ./rules/hoops { Hoop }
 import ./rules/room { Point }
+import ./rules/season { Day }
 import ./rules/show { Show }
 import ./rules/sun
 
@@ -43,8 +44,31 @@ pub fn is_inside(inner: BoundingBox, outer: BoundingBox) -> Bool {
 // What a screen reader says of the picture.
 pub fn scene(tab: BrowserTab) -> Text { tab.name_of(css("canvas")) }
 
-pub fn open_show(frame_rate: Int = 4) -> BrowserTab {
+// The playbill, in a browser that has won each day before this one at 6:00 pm.
+pub fn open_playbill(day: Day = :opening_day) -> BrowserTab {
   tab = open_tab("/")
+  if day != :opening_day {
+    names = ["earliest_triumph", "passing_clouds", "spring_cleaning"]
+    wins = names[..Int(day)].map(name => "\"{name}\":12960")
+    tab.store(:local, "scrapbook", "\{{wins.join(",")}}")
+    tab.reload()
+  }
+
+  tab
+}
+
+pub fn chosen_day(tab: BrowserTab) -> Day {
+  chosen = Day.all.filter(day => tab.is_checked(css("#day-{day.name}")))
+  expect chosen.size == 1 and tab.texts(css(".chosen b")) == [chosen[0].title]
+  chosen[0]
+}
+
+pub fn open_days(tab: BrowserTab) -> List<Day> {
+  Day.all.filter(day => not tab.is_disabled(css("#day-{day.name}")))
+}
+
+pub fn open_show(day: Day = :opening_day, frame_rate: Int = 4) -> BrowserTab {
+  tab = open_playbill(day)
   tab.set_frame_rate(frame_rate)
   tab.click("Raise the curtain")
   tab
@@ -62,10 +86,10 @@ pub fn open_basking() -> BrowserTab {
 pub data Twins { tab: BrowserTab, show: Show, scale: F64 = 1.0 }
 
 // A small window and few frames make a day quicker to play.
-pub fn Twins.new() -> Twins {
-  tab = open_show(frame_rate: 2)
+pub fn Twins.new(day: Day = :opening_day) -> Twins {
+  tab = open_show(day, frame_rate: 2)
   tab.resize(700, 400)
-  Twins { tab, show: Show() }
+  Twins { tab, show: Show(day) }
 }
 
 pub fn Twins.pass(edit self, seconds: Int) {

@@ -37,12 +37,15 @@ button.primary {
   position: absolute;
   top: 51%;
   left: 47%;
-  width: 33em;
-  font-size: min(2.4cqh, 1.5cqw);
+  width: 36em;
+  max-width: none;
+  padding-block: 1em;
+  outline: none;
+  font-size: min(2.2cqh, 1.38cqw);
   translate: 0 -50%;
 }
 
-h1 { font-size: 9.4em }
+h1 { font-size: 6.8em }
 
 .lead-in {
   display: block;
@@ -51,6 +54,7 @@ h1 { font-size: 9.4em }
 }
 
 .playbill .ribbon { font-size: 1em }
+.playbill button { justify-self: center }
 .playbill h1 { margin-block: 0.02em 0.06em }
 
 .name {
@@ -87,20 +91,35 @@ li b, dt {
   .playbill {
     top: 4cqh;
     left: 50%;
-    width: 26em;
-    padding-inline: 0.8em;
-    font-size: min(1.8cqh, 3.6cqw);
+    width: 29em;
+    gap: 0.5em;
+    padding-inline: 0.6em;
+    font-size: min(1.75cqh, 3.3cqw);
     translate: -50% 0;
   }
 
-  h1 { font-size: 7.4em }
+  h1 { font-size: 5.8em }
+  .name { font-size: 1.7em }
 }
 
 /* A phone on its side gets less lettering, so that the instructions can be read. */
 @container (height < 500px) and (aspect-ratio > 1) {
-  .playbill { left: 40%; padding-block: 0.8em; font-size: min(3.4cqh, 1.75cqw) }
+  .playbill {
+    left: 39%;
+    grid-template-columns: auto 1fr;
+    align-items: center;
+    gap: 0.45em 1em;
+    width: 38em;
+    padding: 0.6em 1em;
+    font-size: min(3.35cqh, 1.56cqw);
+  }
+
+  .playbill > :not(button, .small-print) { grid-column: span 2 }
   .playbill .ribbon, .titles { display: none }
-  h1 { font-size: 5.5em }
+  .playbill h1 { display: flex; align-items: center; gap: 0.2em; font-size: 3.8em }
+  .lead-in { margin: 0; font-size: 0.7em }
+  .name { font-size: 1.4em }
+  ol { padding-block: 0.4em }
 }
 
 .interval {

@@ -2,15 +2,38 @@
 import widgets/dialog
 import ./commands
 import ./controls
+import ./day_list { DayList }
 import ./game
 import ./lettering { Lettering }
+import ./rules/season { Day }
 import ./rules/sun
 import ./scrapbook
 import ./words/notices
 
 pub view Playbill() {
-  <section class="poster playbill">
-    <p class="ribbon">"★ One day only ★"</p>
+  var picked: Day? = none
+
+  // Another tab can change the records, so a day that was picked may since have closed.
+  live chosen = if @picked is some(day) and scrapbook.records.is_open(day) {
+    day
+  } else {
+    scrapbook.records.day_to_play()
+  }
+
+  fn key_down(event: KeyEvent) {
+    day = day_list.day_for(event, @chosen) else return
+    event.prevent_default()
+    @picked = day
+    Window.focus("day-{day.name}")
+  }
+
+  <form
+    class="poster playbill"
+    tabindex="-1"
+    on.keydown={key_down(event)}
+    on.submit={game.raise_curtain(@chosen)}
+  >
+    <p class="ribbon">"★ Four days only ★"</p>
     <h1>
       <span class="lead-in"><Lettering text="The Great"/></span>" "
       <Lettering text="Dust Circus"/>
@@ -23,9 +46,10 @@ pub view Playbill() {
       <li><b>"Stroll"</b>" and the troupe follows. Run, and it scatters."</li>
       <li><b>"Nap"</b>" under a hoop, still warm. Fill all seven by sunset."</li>
     </ol>
-    <button class="primary" autofocus on.click={game.raise_curtain()}>"Raise the curtain"</button>
+    <DayList chosen={@chosen} on.choose={@picked = value}/>
+    <button class="primary" autofocus>"Raise the curtain"</button>
     <p class="small-print">"Click or tap where the cat should lie, or use the arrow keys."</p>
-  </section>
+  </form>
 }
 
 const directions = [
@@ -57,7 +81,7 @@ pub view Interval() {
     </dl>
     <div class="choices">
       <button class="primary" autofocus on.click={game.resume()}>"On with the show"</button>
-      <button on.click={game.raise_curtain()}>"Start the day again"</button>
+      <button on.click={game.raise_curtain(game.show.day)}>"Start the day again"</button>
     </div>
   </dialog.Dialog>
 }
@@ -75,6 +99,8 @@ pub view CurtainCall() {
         <p>"House record: {sun.clock_text(time)}"</p>
       }
     </div>
-    <button class="primary" autofocus on.click={game.raise_curtain()}>"Play another day"</button>
+    <button class="primary" autofocus on.click={game.raise_curtain(game.show.day)}>
+      "Play another day"
+    </button>
   </section>
 }
