@@ -39,20 +39,21 @@ test "following the tickets fills every hoop, and only an earlier finish replace
   expect tab.is_visible("House record: {if record == 30 { "9:01 am" } else { finish }}")
 }
 
-test "sunset ends an unfinished show, which sets no record, and another day can be played" {
+test "sunset ends an unfinished show, which sets no record, and the day can be played again" {
   set_time_limit(6m)
   tab = open_small_show()
   fill(tab, 1)
   wait(230s)
   expect tab.texts(css(".curtain-call h2, .curtain-call p")) == [
     "A Fine Start",
+    "Opening Day",
     "1 of 7 hoops filled by sunset, in 2 naps.",
     "“Flashes of genius, between naps.” — The Daily Crumb",
   ]
 
   tab.press("4")
   expect scene(tab) == "The cat is napping under the Chair-Back hoop."
-  tab.click("Play another day")
+  tab.click("Play this day again")
   wait(5s)
   expect tab.texts(role(:timer)) == ["9:12 am"] and tab.count(css(".full")) == 0
 }

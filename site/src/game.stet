@@ -38,6 +38,11 @@ pub fn raise_curtain(day: Day) {
   @steering = none
 }
 
+pub fn return_to_playbill() {
+  @phase = :rehearsal
+  start_rehearsal()
+}
+
 pub fn pause() {
   if @phase == :performance { @phase = :interval }
 }
@@ -72,12 +77,13 @@ fn tick() {
   }
 }
 
-fn rehearse() {
-  if @show.ticks == rehearsal_ticks {
-    @show = Show()
-    @stand_in = :basking
-  }
+fn start_rehearsal() {
+  @show = Show(:opening_day)
+  @stand_in = :basking
+}
 
+fn rehearse() {
+  if @show.ticks == rehearsal_ticks { start_rehearsal() }
   @stand_in.direct(edit @show)
   @show.advance()
 }

@@ -1,5 +1,6 @@
 import test_tabs { BoundingBox, BrowserTab, TestColor, css, open_tab, wait }
 import ./picture/lens { Pixel }
+import ./rules/cat { full_heat }
 import ./rules/hoops { Hoop }
 import ./rules/room { Point }
 import ./rules/season { Day }
@@ -108,6 +109,18 @@ pub fn Twins.stroll_to(edit self, hoop: Hoop) {
 pub fn Twins.stroll_to_sun(edit self) {
   @tab.press("b")
   @show.send_cat(sun.center(@show.time), :stroll)
+}
+
+pub fn Twins.fill(edit self, hoop: Hoop) {
+  while not @show.troupe.act(hoop).is_full() {
+    @stroll_to_sun()
+    while @show.cat.heat < full_heat { @pass(1) }
+
+    @stroll_to(hoop)
+    while hoop.is_in_reach_of(@show.cat) and not @show.troupe.act(hoop).is_full() {
+      @pass(1)
+    }
+  }
 }
 
 // From the next frame on, the canvas is so large that the smallest speck covers a whole pixel.

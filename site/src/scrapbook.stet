@@ -4,7 +4,9 @@ import ./rules/records { Records }
 import ./rules/season { Day }
 import ./rules/sun { Time }
 
-live saved = storage.slot("scrapbook", Records {})
+// Stet's own notice of a failed save would cover the curtain call's buttons.
+live saved = storage.slot("scrapbook", Records {}, shows_notice: false)
+pub live is_unsaved = @saved.has_failed
 
 // These count even if the browser can't save them.
 var this_visit = Records {}

@@ -1,6 +1,5 @@
 import test_tabs { BoundingBox, BrowserTab, css, wait }
 import ../helpers { Twins, box_around, is_inside, open_show, scene }
-import ../rules/cat { full_heat }
 import ../rules/hoops { Hoop }
 import ../rules/show { Show }
 import ../rules/understudy { Understudy }
@@ -63,22 +62,10 @@ test "a hoop that's filling shows each of its performers on its rim" with test_t
   }
 }
 
-fn fill(edit twins: Twins, hoop: Hoop) {
-  while not twins.show.troupe.act(hoop).is_full() {
-    twins.stroll_to_sun()
-    while twins.show.cat.heat < full_heat { twins.pass(1) }
-
-    twins.stroll_to(hoop)
-    while hoop.is_in_reach_of(twins.show.cat) and not twins.show.troupe.act(hoop).is_full() {
-      twins.pass(1)
-    }
-  }
-}
-
 test "a triumph shows all 800 performers, in seven chandeliers" with test_tabs {
   set_time_limit(6m)
   var twins = Twins()
-  for hoop in Hoop.all { fill(edit twins, hoop) }
+  for hoop in Hoop.all { twins.fill(hoop) }
 
   twins.pass(4)
   expect twins.tab.texts(css("h2")) == ["A Triumph!"]
@@ -119,13 +106,25 @@ test "an upright phone shows all seven chandeliers at the curtain call" with tes
   tab = copy twins.tab
   tab.resize(390, 800)
   opening = tab.bounding_box(css("canvas"))
-  for hoop in Hoop.all { fill(edit twins, hoop) }
+  for hoop in Hoop.all { twins.fill(hoop) }
 
   twins.pass(4)
   expect tab.texts(css("h2")) == ["A Triumph!"]
   expect whole_chandeliers(tab) == 7
   expect_whole_finale(tab)
   expect_new_day(tab, opening)
+}
+
+test "a win among the mice shows all seven chandeliers and all three buttons" with test_tabs {
+  set_time_limit(6m)
+  var twins = Twins(:spring_cleaning)
+  for hoop in Hoop.all.reversed() { twins.fill(hoop) }
+
+  twins.pass(4)
+  expect twins.tab.is_visible("House record: 1:36 pm")
+  expect twins.tab.texts(css("button"))
+    == ["On to The Grand Gala", "Play this day again", "Back to the playbill"]
+  expect_whole_finale(twins.tab)
 }
 
 test "a lost day's curtain call shows all seven hoops too" with test_tabs {
@@ -146,9 +145,11 @@ fn expect_whole_finale(tab: BrowserTab) {
     tab.resize(width, height)
     expect whole_chandeliers(tab) == 7
     window = BoundingBox { x: 0.0, y: 0.0, width: F64(width), height: F64(height) }
-    for part in tab.bounding_boxes(css(".proscenium, .curtain-call, .curtain-call > *")) {
+    for part in tab.bounding_boxes(css(".proscenium, .curtain-call, .curtain-call > *, button")) {
       expect is_inside(part, window)
     }
+
+    expect not tab.overflows_horizontally(css("html, .curtain-call"))
 
     // The picture keeps its shape, and shrinks no more than it must to fit.
     (picture, stage) = (tab.bounding_box(css("canvas")), tab.bounding_box(css(".proscenium")))
@@ -159,7 +160,7 @@ fn expect_whole_finale(tab: BrowserTab) {
 
 fn expect_new_day(tab: BrowserTab, opening: BoundingBox) {
   tab.resize(390, 800)
-  tab.click("Play another day")
+  tab.click("Play this day again")
   expect tab.bounding_box(css("canvas")) == opening
 
   wait(1s)

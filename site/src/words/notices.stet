@@ -12,9 +12,13 @@ table verdict(hoops_filled: Int) -> (Str, Str) {
   else  => ("A Triumph!", "“The greatest show on hearth.” — The Mousehole Times")
 }
 
+const gala_verdict =
+  ("Immortal!", "“We laid down our brooms and wept.” — The Daily Squeak")
+
 pub fn for_show(show: Show) -> Notice {
   filled = show.troupe.hoops_filled()
-  (headline, review) = verdict(filled)
+  is_season_won = show.day == :grand_gala and show.outcome() == :triumph
+  (headline, review) = if is_season_won { gala_verdict } else { verdict(filled) }
   feat = if show.outcome() == :triumph {
     "All 7 hoops filled by {sun.clock_text(show.time)}"
   } else {

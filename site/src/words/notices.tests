@@ -1,8 +1,11 @@
 import ../rules/hoops { Hoop }
+import ../rules/rehearsals
 import ./alphabet
 
 test "every verdict can be set in type" {
   for word in verdict(each(0..=7)).0.words() { expect alphabet.set(word) is not none }
+
+  expect alphabet.set(gala_verdict.0) is not none
 }
 
 test "a nap that's taken after sunset isn't counted" {
@@ -13,4 +16,14 @@ test "a nap that's taken after sunset isn't counted" {
   while show.cat.posture() != :napping { show.advance() }
 
   expect for_show(show).summary == "0 of 7 hoops filled by sunset, in 1 nap."
+}
+
+test "winning the Gala gets its own notice, and losing it an ordinary one" {
+  set_time_limit(2m)
+  won = for_show(rehearsals.play_gala())
+  expect won.headline == "Immortal!" and won.review.contains("We laid down our brooms")
+  var show = Show(:grand_gala)
+  while show.outcome() is none { show.advance() }
+
+  expect for_show(show).headline == "Good Night"
 }
