@@ -123,15 +123,13 @@ li b, dt {
 }
 
 .interval {
-  width: min(34rem, 94vw);
+  width: min(42rem, 94vw);
   border-radius: 0;
 }
 
 .interval h2 { font-size: min(7rem, 16vh) }
-
-@media (height < 500px) {
-  .interval { width: min(44rem, 94vw); padding-block: 0.5em }
-}
+.interval .ribbon { font-size: 1em }
+.trouble { color: var(--gold) }
 
 dl {
   display: grid;
@@ -151,6 +149,27 @@ dd { margin: 0 }
   flex-wrap: wrap;
   justify-content: center;
   gap: 0.6em;
+}
+
+@media (width < 500px) {
+  .interval { padding: 0.9em }
+  .interval h2 { font-size: min(5rem, 10vh) }
+  .interval button { padding-inline: 0.7em }
+}
+
+/* On a phone's side, the heading's three parts share a row. */
+@media (height < 500px) {
+  .interval {
+    grid-template-columns: repeat(3, auto);
+    align-items: center;
+    width: min(46rem, 94vw);
+    padding-block: 0.5em;
+    font-size: min(1em, 1.85vw);
+  }
+
+  .interval h2 { font-size: 13vh }
+  .interval dl { row-gap: 0.3em; padding-block: 0.5em }
+  .interval dl, .interval .choices { grid-column: span 3 }
 }
 
 .curtain-call {

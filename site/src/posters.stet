@@ -8,6 +8,7 @@ import ./lettering { Lettering }
 import ./rules/season { Day }
 import ./rules/sun
 import ./scrapbook
+import ./words/days
 import ./words/notices
 
 pub view Playbill() {
@@ -72,8 +73,13 @@ pub view Interval() {
     on.pointerdown={controls.note_press(event)}
   >
     <h2><Lettering text="Interval"/></h2>
+    <p class="ribbon">{game.show.day.title}</p>
     <p class="starring">"The sun has agreed to wait."</p>
     <dl>
+      for (trouble, how) in days.troubles(game.show.day) key trouble {
+        <dt>{trouble}</dt>
+        <dd class="trouble">{how}</dd>
+      }
       for (move, how) in directions key move {
         <dt>{move}</dt>
         <dd>{how}</dd>
@@ -82,6 +88,7 @@ pub view Interval() {
     <div class="choices">
       <button class="primary" autofocus on.click={game.resume()}>"On with the show"</button>
       <button on.click={game.raise_curtain(game.show.day)}>"Start the day again"</button>
+      <button on.click={game.return_to_playbill()}>"Back to the playbill"</button>
     </div>
   </dialog.Dialog>
 }
@@ -100,13 +107,23 @@ pub view CurtainCall() {
       if scrapbook.records.of(game.show.day) is some(time) {
         <p>"House record: {sun.clock_text(time)}"</p>
       }
-      if scrapbook.is_unsaved { <p>"This browser can't save, so wins last for this visit."</p> }
+      if scrapbook.is_unsaved {
+        <p>"This browser can't save, so wins last for this visit."</p>
+      }
     </div>
     <div class="choices">
       if @onward is some(day) {
-        <button class="primary" autofocus on.click={game.raise_curtain(day)}>"On to {day.title}"</button>
+        <button class="primary" autofocus on.click={game.raise_curtain(day)}>
+          "On to {day.title}"
+        </button>
       }
-      <button class.primary={@onward is none} autofocus={@onward is none} on.click={game.raise_curtain(game.show.day)}>"Play this day again"</button>
+      <button
+        class.primary={@onward is none}
+        autofocus={@onward is none}
+        on.click={game.raise_curtain(game.show.day)}
+      >
+        "Play this day again"
+      </button>
       <button on.click={game.return_to_playbill()}>"Back to the playbill"</button>
     </div>
   </section>

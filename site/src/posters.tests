@@ -1,5 +1,6 @@
 import test_tabs { BrowserTab, becomes_true, css, open_tab, role, wait }
-import ./helpers { is_inside, open_basking, open_show, scene }
+import ./helpers { Twins, chosen_day, is_inside, open_basking, open_playbill, open_show, scene }
+import ./rules/show { Show }
 
 with test_tabs
 
@@ -43,6 +44,72 @@ test "the interval's help explains the tickets' figures" {
   expect tab.is_visible(
     "A ticket's figure is the warmth to lie down with. Shade costs five points a second."
   )
+}
+
+test "the interval names the day, and explains just its troubles" {
+  set_time_limit(4m)
+  (day, troubles, detail) = each(
+    (Day.opening_day, "Troubles", "None today"),
+    (Day.passing_clouds, "Clouds", "shade for 20 minutes"),
+    (Day.spring_cleaning, "Mice", "to the right wall"),
+    (Day.grand_gala, "Clouds Mice", "shade for 25 minutes"),
+  )
+  tab = open_show(day)
+  tab.press("p")
+  expect tab.texts(css("dialog .ribbon")) == [day.title]
+  expect tab.texts(css("dt:has(+ .trouble)")).join(" ") == troubles
+  expect tab.texts(css(".trouble"))[0].contains(detail)
+}
+
+test "the interval leads back to the playbill, which chooses afresh and rehearses from the start" {
+  set_time_limit(4m)
+  tab = open_playbill(:spring_cleaning)
+  tab.set_frame_rate(2)
+  tab.press("up")
+  tab.press("enter")
+  wait(5s)
+  tab.press("p")
+  tab.click("Back to the playbill")
+  expect chosen_day(tab) == :spring_cleaning and tab.is_focused("Raise the curtain")
+  expect scene(tab) == "The cat is strolling in the shade."
+  wait(4s)
+  expect scene(tab) == "The cat is napping in the sun." and tab.count(role(:timer)) == 0
+}
+
+test "an interval with the mice in mid-floor changes nothing, and the day starts again as it began" {
+  set_time_limit(6m)
+  var twins = Twins(:grand_gala)
+  tab = copy twins.tab
+  twins.pass(15)
+  expect tab.texts(role(:timer)) == ["9:37 am"]
+  tab.press("p")
+  wait(each(1s, 20s))
+  tab.press("p")
+
+  // This stroll fetches what the mice have swept.
+  twins.stroll_to(:teacup)
+  twins.pass(12)
+  expect_twins_agree(twins)
+
+  tab.press("p")
+  tab.click("Start the day again")
+  twins.show = Show(:grand_gala)
+  expect tab.texts(role(:timer)) == ["9:00 am"]
+  for seconds in [0, 15, 19] {
+    twins.pass(seconds)
+    expect_twins_agree(twins)
+  }
+}
+
+fn expect_twins_agree(twins: Twins) {
+  census = twins.show.troupe.census()
+  expect twins.tab.texts(css(".census b, .clock b, .sun small")) == [
+    "{census.fallen}",
+    "{census.aloft}",
+    "{census.seated}",
+    sun.clock_text(twins.show.time),
+    "Warmth {twins.show.cat.warmth_percent()}%",
+  ]
 }
 
 // A capital that's sent without Shift is what Caps Lock gives.
@@ -108,11 +175,11 @@ test "the playbill fits the window" {
   }
 }
 
-test "the interval's poster shows whole on a phone" {
+test "the interval's poster shows whole, on a phone too" {
   set_time_limit(4m)
-  tab = open_show()
+  tab = open_show(each(Day.opening_day, Day.grand_gala))
   tab.press("p")
-  for (width, height) in [(844, 390), (390, 800)] {
+  for (width, height) in [(844, 390), (390, 800), (667, 375), (1280, 800)] {
     tab.resize(width, height)
     poster = tab.bounding_box(css("dialog"))
     for part in tab.bounding_boxes(css("dialog > *")) { expect is_inside(part, poster) }
@@ -184,7 +251,15 @@ fn tour_of_posters(tab: BrowserTab, is_doubled: Bool) -> List<Text> {
   tab.set_frame_rate(2)
   pause = "Interval and help"
   var screens = List<Text>()
-  for button in ["Raise the curtain", pause, "On with the show", pause, "Start the day again"] {
+  for button in [
+    "Raise the curtain",
+    pause,
+    "On with the show",
+    pause,
+    "Start the day again",
+    pause,
+    "Back to the playbill",
+  ] {
     if is_doubled { tab.double_click(button) } else { tab.click(button) }
     wait(3s)
     screens.push(tab.screen())
