@@ -23,6 +23,11 @@ p { margin: 0 }
   font-style: italic;
 }
 
+/* Beside a forecast a remark may need two lines, which mustn't jog the stage. */
+@media (width >= 820px) {
+  .remark { line-height: 1 }
+}
+
 .census, .clock { color: #d9bf92 }
 .census b, .clock b { color: var(--cream) }
 
@@ -31,6 +36,31 @@ p { margin: 0 }
   display: inline-block;
   min-width: 3ch;
   text-align: right;
+}
+
+.almanac {
+  display: flex;
+  align-items: center;
+  gap: 0.7em;
+  white-space: nowrap;
+}
+
+/* The sunset goes under the time, to make room for the forecast. */
+.crowded .clock { line-height: 1; text-align: right }
+.crowded .clock b { display: block }
+.crowded .clock span { display: none }
+
+.forecast {
+  display: flex;
+  align-items: center;
+  justify-content: center;
+  gap: 0.35em;
+  min-width: 10.6em;
+  padding: 0.15em 0.5em;
+  border: 1px solid var(--brass);
+  border-radius: var(--radius);
+  background: var(--oxblood);
+  font-weight: bold;
 }
 
 .switches { display: flex }

@@ -4,6 +4,7 @@ import ./band
 import ./controls
 import ./game
 import ./rules/cat { Pace }
+import ./rules/forecast
 import ./rules/hoops { Hoop }
 import ./rules/sun
 import ./words/ringmaster
@@ -19,9 +20,7 @@ pub view Programme() {
         <b>"{@census.fallen}"</b>" on the floor · "<b>"{@census.aloft}"</b>" aloft · "
         <b>"{@census.seated}"</b>" in hoops"
       </p>
-      <p class="clock">
-        <b role="timer">{sun.clock_text(game.show.time)}</b>" · sunset {sun.clock_text(sun.sunset)}"
-      </p>
+      <Almanac/>
       <div class="switches">
         <Switch
           label={if band.is_muted { "Strike up the band" } else { "Silence the band" }}
@@ -40,6 +39,30 @@ pub view Programme() {
       for hoop in Hoop.all { <HoopTicket hoop={hoop}/> }
     </div>
   </footer>
+}
+
+view Almanac() {
+  live next = forecast.for_show(game.show)
+
+  <div class="almanac" class.crowded={@next is not none}>
+    <p class="clock">
+      <b role="timer">{sun.clock_text(game.show.time)}</b>
+      <span>" · "</span>
+      "sunset {sun.clock_text(sun.sunset)}"
+    </p>
+    if @next is some(next) {
+      <p class="forecast">
+        <Icon
+          name={match next.change {
+            :cloud => icons.cloud
+            :sun => icons.sun
+            :mice => icons.rat
+          }}
+        />
+        {next.text()}
+      </p>
+    }
+  </div>
 }
 
 view Switch(label: Str, shortcut: Str, children: view(), on.press) {

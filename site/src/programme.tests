@@ -102,3 +102,50 @@ test "a ticket stays lit below its figure for as long as its hoop is cheered" {
     == ["Too cool to reach the Kettle. Go and bask.", "Warmth 52%"]
   expect hoops_in_reach(tab) == ["Chair-Back"]
 }
+
+test "Opening Day has no forecast" {
+  set_time_limit(4m)
+  expect open_basking().texts(css(".almanac p")) == ["9:25 am · sunset 7:00 pm"]
+}
+
+test "the forecast, her warmth and the ringmaster follow a passing cloud" {
+  set_time_limit(4m)
+  tab = open_show(:passing_clouds, frame_rate: 5)
+  tab.resize(700, 400)
+  for (time, clock, next, warmth) in [
+    (23600ms, "9:59 am", "Cloud at 10:00 am", "Warmth 100%"),
+    (4400ms, "10:10 am", "Sun at 10:20 am", "Warmth 79%"),
+    (4s, "10:20 am", "Cloud at 11:00 am", "Warmth 60%"),
+    (2800ms, "10:27 am", "Cloud at 11:00 am", "Warmth 100%"),
+  ] {
+    wait(time)
+    expect tab.texts(css(".clock b, .forecast, .sun small")) == [clock, next, warmth]
+    expect tab.is_visible("A cloud! The sun is back at 10:20 am.") == (clock == "10:10 am")
+  }
+}
+
+test "the forecast stands beside the clock, and takes no room from the stage" {
+  set_time_limit(4m)
+  tab = open_show(frame_rate: 2)
+  windows = [(1280, 800), (844, 390), (390, 800)]
+  stages = windows.map(((width, height)) => {
+    tab.resize(width, height)
+    tab.bounding_box(css(".proscenium"))
+  })
+
+  tab.close()
+
+  // This gets one of the ringmaster's longest remarks.
+  gala = open_show(:grand_gala, frame_rate: 2)
+  gala.press("1")
+  wait(13s)
+  expect gala.is_visible("Too cool to reach the Chair-Back. Go and bask.")
+  expect gala.texts(css(".forecast")) == ["Cloud at 10:00 am"]
+  for index, (width, height) in windows {
+    gala.resize(width, height)
+    (clock, next) = (gala.bounding_box(css(".clock")), gala.bounding_box(css(".forecast")))
+    expect 0.0 < next.x - clock.x - clock.width < 20.0 and (next.y - clock.y).abs() < 10.0
+    expect gala.bounding_box(css(".proscenium")) == stages[index]
+    expect not gala.overflows_horizontally(css("html, footer"))
+  }
+}
