@@ -117,9 +117,7 @@ pub fn Twins.fill(edit self, hoop: Hoop) {
     while @show.cat.heat < full_heat { @pass(1) }
 
     @stroll_to(hoop)
-    while hoop.is_in_reach_of(@show.cat) and not @show.troupe.act(hoop).is_full() {
-      @pass(1)
-    }
+    while hoop.is_in_reach_of(@show.cat) and not @show.troupe.act(hoop).is_full() { @pass(1) }
   }
 }
 

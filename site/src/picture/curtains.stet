@@ -7,6 +7,12 @@ const drape = "M0 0H150C146 200 110 380 34 470C54 600 58 760 50 900H0z"
 const folds = "M112 0C110 200 84 370 26 466M72 0C72 200 58 360 16 464M32 0C34 200 28 350 6 460"
 const lower_folds = "M22 486C36 620 36 760 32 900M8 486C14 620 14 760 10 900"
 
+// This runs down the left drape's hem and up the right one's.
+const opening = "M150 0C146 200 110 380 34 470C54 600 58 760 50 900H1550C1542 760 1546 600 1566 470C1490 380 1454 200 1450 0z"
+
+// Whatever is drawn next passes behind the drapes.
+pub fn clip_to_stage(pen: Pen) { pen.clip(Path2D(opening)) }
+
 pub fn draw(pen: Pen) {
   side(pen)
   paint.apart(pen, () => {

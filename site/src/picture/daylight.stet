@@ -1,7 +1,9 @@
 // All that follows the time of day: the sky, the sunbeam, its patch, the clock and the dusk.
 import browser
 import math { pi, tau }
+import ../rules/season { Day }
 import ../rules/sun { Time }
+import ./cloud { Cloud }
 import ./floor
 import ./lens { Pixel }
 import ./paint { Pen, brass, disc, ink, line, shape }
@@ -16,21 +18,25 @@ const rooftops = "M682 452v-26l22-16 22 16v-10h10v-14h8v14h16v20h60v-12l26-20 26
 // How far evening has come on, from 0 until late afternoon to 1 at sunset.
 fn dusk(time: Time) -> F64 { max((sun.progress(time) - 0.62) / 0.38, 0.0) }
 
-pub fn draw(pen: Pen, time: Time) {
+pub fn draw(pen: Pen, day: Day, time: Time) {
   clock(pen, time)
-  gloom = if time == sun.sunset { 0.62 } else { 0.5 * dusk(time) }
+  passing = cloud.in_view(day, time)
+  evening = if time == sun.sunset { 0.62 } else { 0.5 * dusk(time) }
+  gloom = paint.blend(evening, 1.0, 0.42 * (passing?.shade else 0.0))
   if gloom > 0.0 {
     paint.box(pen, "rgb(16 4 30 / {gloom.to_fixed(3)})", 0, 0, lens.width, lens.height)
   }
 
-  sky(pen, time)
-  if time < sun.sunset {
+  sky(pen, time, passing)
+  if sun.is_clouded(day, time) {
+    absent_patch(pen, time)
+  } else if time < sun.sunset {
     patch(pen, time)
     paint.shining(pen, () => beam(pen, time))
   }
 }
 
-fn sky(pen: Pen, time: Time) {
+fn sky(pen: Pen, time: Time, passing: Cloud?) {
   paint.apart(pen, () => {
     pen.clip(Path2D(arch))
     overhead = paint.mix((214, 122, 44), (44, 18, 62), dusk(time))
@@ -43,7 +49,10 @@ fn sky(pen: Pen, time: Time) {
     y = 462.0 - 150.0 * (pi * (0.2 + 0.8 * sun.progress(time))).sin()
     paint.glow(pen, "255 236 170", 0.8, x, y, 75)
     disc(pen, paint.cream, x, y, 19)
-    shape(pen, paint.mix((176, 82, 40), (40, 10, 26), dusk(time)), rooftops)
+    shade = passing?.shade else 0.0
+    shape(pen, "rgb(60 40 84 / {(0.6 * shade).to_fixed(3)})", arch)
+    if passing is some(near) { cloud.draw(pen, near, Pixel { x, y }) }
+    shape(pen, paint.mix((176, 82, 40), (40, 10, 26), max(dusk(time), 0.7 * shade)), rooftops)
   })
 
   line(pen, paint.wood, 5, glazing_bars)
@@ -57,9 +66,19 @@ fn patch_pixel(time: Time, across: F64, forward: F64) -> Pixel {
 }
 
 // The outline comes from the rules, so what looks sunny is just what warms the cat.
-fn patch(pen: Pen, time: Time) {
+fn trace_patch(pen: Pen, time: Time) {
   corners = [(0.0, 0.0), (1.0, 0.0), (1.0, 1.0), (0.0, 1.0)]
   paint.polygon(pen, corners.map(((across, forward)) => patch_pixel(time, across, forward)))
+}
+
+// Under a cloud, this shows where to wait for the sun.
+fn absent_patch(pen: Pen, time: Time) {
+  trace_patch(pen, time)
+  paint.stroke(pen, "rgb(246 194 68 / 0.4)", 2.5)
+}
+
+fn patch(pen: Pen, time: Time) {
+  trace_patch(pen, time)
   for halo in [26.0, 14.0, 6.0] { paint.stroke(pen, "rgb(255 160 60 / 0.1)", halo) }
 
   paint.apart(pen, () => {

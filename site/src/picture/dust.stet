@@ -19,6 +19,34 @@ pub fn draw_fallen(pen: Pen, motes: [Mote]) {
   }
 }
 
+// Swept motes all lie on one line, where hundreds would look like a thread. This fluffs them up.
+pub fn draw_bank(pen: Pen, motes: [Mote], x: F64, seconds: F64) {
+  swept = motes.filter(mote => mote.is_fallen() and mote.at.x == x)
+  paint.traced(pen, "rgb(226 189 138 / 0.45)", () => {
+    for mote in swept {
+      (at, flair) = (lens.project(mote.at), mote.flair)
+      size = 2.0 + 8.0 * flair.daring * flair.daring * flair.spread
+      (center_x, center_y) = (at.x + size * (1.4 * flair.phase - 0.7), at.y - 0.4 * size)
+      pen.move_to(center_x + size, center_y)
+      pen.arc(center_x, center_y, size, 0, tau)
+    }
+  })
+
+  pen.fill_style = "#e2bd8a"
+  for mote in swept {
+    (at, flair) = (lens.project(mote.at), mote.flair)
+    pen.fill_rect(at.x + 44.0 * (flair.phase - 0.5) * flair.spread, at.y - 9.0 * flair.daring, 2, 2)
+  }
+
+  paint.traced(pen, "white", () => {
+    for mote in swept {
+      if mote.flair.spread < 0.12 {
+        trace_glint(pen, lens.project(mote.at), seconds * 0.5 + mote.flair.phase * 9.0)
+      }
+    }
+  })
+}
+
 pub fn draw_aloft(pen: Pen, motes: [Mote], seconds: F64) {
   claim speck.calls.size == motes.count(mote => not mote.is_fallen())
 

@@ -1,5 +1,6 @@
 // The whole picture, from back to front.
 import browser
+import ../rules/room
 import ../rules/show { Show }
 import ./aim
 import ./chandelier
@@ -10,6 +11,7 @@ import ./lens
 import ./paint { Pen }
 import ./rigging
 import ./star
+import ./sweepers
 
 pub type Scene { pen: Pen, backdrop: Pen }
 
@@ -39,16 +41,14 @@ pub fn Scene.draw(self, show: Show) {
   claim dust.trace_dot.calls.size == show.troupe.acts.sum(act => act.seated())
 
   @pen.draw_image(@backdrop.canvas, 0, 0, lens.width, lens.height)
-  daylight.draw(@pen, show.time)
+  daylight.draw(@pen, show.day, show.time)
   for act in show.troupe.acts { rigging.draw_mark(@pen, act) }
 
   dust.draw_fallen(@pen, show.troupe.loose)
+  sweepers.draw_sweepings(@pen, show)
   if show.cat.errand is some(errand) { aim.draw(@pen, errand) }
   dust.draw_updraft(@pen, show.cat, show.seconds())
-  is_cat_in_front = show.cat.at.z >= rigging.chairs_z
-  if is_cat_in_front { rigging.draw_chairs(@pen) }
-  star.draw(@pen, show.cat, show.seconds())
-  if not is_cat_in_front { rigging.draw_chairs(@pen) }
+  draw_figures(@pen, show)
 
   for act in show.troupe.acts {
     chandelier.draw_light(@pen, act, show.ticks)
@@ -57,4 +57,23 @@ pub fn Scene.draw(self, show: Show) {
   }
 
   dust.draw_aloft(@pen, show.troupe.loose, show.seconds())
+}
+
+// The cat and the chairs, in order of depth, with the mice behind, between and in front of them.
+fn draw_figures(pen: Pen, show: Show) {
+  (far, near) = (min(show.cat.at.z, rigging.chairs_z), max(show.cat.at.z, rigging.chairs_z))
+  is_cat_in_front = show.cat.at.z >= rigging.chairs_z
+  sweepers.draw(pen, show, 0, far)
+  if is_cat_in_front { draw_chairs(pen, show) } else { star.draw(pen, show.cat, show.seconds()) }
+  sweepers.draw(pen, show, far, near)
+  if is_cat_in_front { star.draw(pen, show.cat, show.seconds()) } else { draw_chairs(pen, show) }
+  sweepers.draw(pen, show, near, room.depth)
+}
+
+// The high chair stands against the right wall, and mustn't hide the dust that's left there.
+fn draw_chairs(pen: Pen, show: Show) {
+  rigging.draw_chairs(pen)
+  if show.day.has_mice {
+    dust.draw_bank(pen, show.troupe.loose, room.half_width, show.seconds())
+  }
 }

@@ -12,13 +12,26 @@ pub table whats_in_store(day: Day) -> Str {
 pub fn troubles(day: Day) -> List<(Text, Text)> {
   var lines = List<(Text, Text)>()
   if day.cloud_minutes > 0 {
-    lines.push(("Clouds", "On the hour, 10 am to 6 pm, the whole floor is shade for {day.cloud_minutes} minutes. Bask in between."))
+    lines.push(
+      (
+        "Clouds",
+        "On the hour, 10 am to 6 pm, the whole floor is shade for {day.cloud_minutes} minutes. Bask in between.",
+      )
+    )
   }
 
   if day.has_mice {
-    lines.push(("Mice", "At half past, they sweep fallen dust to the right wall. Keep it in her air, or go and fetch it."))
+    lines.push(
+      (
+        "Mice",
+        "At half past, they sweep fallen dust to the right wall. Keep it in her air, or go and fetch it.",
+      )
+    )
   }
 
-  if lines.is_empty() { lines.push(("Troubles", "None today. There isn't a cloud or a mouse.")) }
+  if lines.is_empty() {
+    lines.push(("Troubles", "None today. There isn't a cloud or a mouse."))
+  }
+
   lines
 }

@@ -12,8 +12,7 @@ table verdict(hoops_filled: Int) -> (Str, Str) {
   else  => ("A Triumph!", "“The greatest show on hearth.” — The Mousehole Times")
 }
 
-const gala_verdict =
-  ("Immortal!", "“We laid down our brooms and wept.” — The Daily Squeak")
+const gala_verdict = ("Immortal!", "“We laid down our brooms and wept.” — The Daily Squeak")
 
 pub fn for_show(show: Show) -> Notice {
   filled = show.troupe.hoops_filled()

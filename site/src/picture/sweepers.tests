@@ -1,0 +1,75 @@
+import test_tabs { wait }
+import ../helpers { Twins }
+import ../rules/hoops { Hoop }
+import ../rules/rehearsals { take_hoops }
+import ../rules/season { Day }
+
+test "the mice come and go through the wings, and their brooms are where the sweeping is" {
+  var show = Show(each(Day.opening_day, Day.passing_clouds, Day.spring_cleaning, Day.grand_gala))
+  var last_x: F64? = none
+  for _ in 0..2700 {
+    show.advance()
+    rank = rank_in(show)
+    if mice.stroke(show.day, show.time) is some(stroke) {
+      expect rank == Rank { x: stroke.to, raised: 0.0, bow: 0.0 }
+    }
+
+    expect show.day.has_mice or rank is none
+    if last_x is not none or rank is not none {
+      expect 0.0 <= (rank?.x else offstage) - (last_x else -offstage) <= scamper
+    }
+
+    last_x = rank?.x
+  }
+}
+
+test "a win sends the mice off, brooms up, before the curtain call" {
+  set_time_limit(2m)
+  var show = Show(:spring_cleaning)
+  take_hoops(edit show, Hoop.all.reversed(), glance: 60)
+  for _ in 0..30 { show.advance() }
+
+  expect rank_in(show)?.raised == 1.0
+  for _ in 0..150 { show.advance() }
+
+  expect rank_in(show) is none
+}
+
+// How many lanes have a blue coat in them, behind brooms that are this far across the room.
+fn coats_behind(twins: Twins, x: F64) -> Int {
+  [52.0, 156.0, 260.0, 364.0, 468.0].count(z => {
+    [18.0, 22.0, 26.0, 30.0].any(height => {
+      color = twins.color_at(lens.project(Spot { x: x - 57.0, z }.raised(height)))
+      (color.r, color.g, color.b) == (47, 111, 181)
+    })
+  })
+}
+
+test "the mice are on the canvas, wait out an interval, and are gone if the day restarts"
+    with test_tabs {
+  set_time_limit(4m)
+  var twins = Twins(:grand_gala)
+  twins.pass(14)
+  twins.enlarge()
+  twins.pass(1)
+  expect coats_behind(twins, 0.0) == 5
+  twins.tab.press("p")
+  wait(3s)
+  expect coats_behind(twins, 0.0) == 5
+  twins.tab.click("Start the day again")
+  wait(1s)
+  expect coats_behind(twins, 0.0) == 0
+}
+
+test "every mote at the right wall is in view, even behind the high chair" with test_tabs {
+  set_time_limit(4m)
+  var twins = Twins(:spring_cleaning)
+  twins.pass(20)
+  twins.enlarge()
+  twins.pass(1)
+  swept = twins.show.troupe.loose.filter(mote => mote.at.x == 620.0)
+  expect swept.size == 598
+
+  // The floor and the chair have less than half as much blue in them.
+  for mote in swept { expect twins.color_at(lens.project(mote.at)).b > 60 }
+}
