@@ -63,7 +63,8 @@ pub fn draw_sweepings(pen: Pen, show: Show) {
 pub fn draw(pen: Pen, show: Show, from_z: F64, to_z: F64) {
   rank = rank_in(show) else return
   paint.apart(pen, () => {
-    curtains.clip_to_stage(pen)
+    // Clipping is slow, and they're near the curtains only at the walls.
+    if rank.x.abs() > 540.0 { curtains.clip_to_stage(pen) }
     for lane in 0..rank_size {
       at = Spot { x: rank.x, z: (F64(lane) + 0.5) * lane_depth }
       if from_z <= at.z < to_z {

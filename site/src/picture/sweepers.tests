@@ -69,7 +69,5 @@ test "every mote at the right wall is in view, even behind the high chair" with 
   twins.pass(1)
   swept = twins.show.troupe.loose.filter(mote => mote.at.x == 620.0)
   expect swept.size == 598
-
-  // The floor and the chair have less than half as much blue in them.
-  for mote in swept { expect twins.color_at(lens.project(mote.at)).b > 60 }
+  for mote in swept { expect twins.is_pale_at(lens.project(mote.at)) }
 }
