@@ -87,7 +87,7 @@ pub fn moved(mote: Mote, cat: Cat, tick: Int, stroke: Stroke?) -> Mote {
   next
 }
 
-// All that the mice can ever do to a mote is to slide a fallen one to the right.
+// All that the mice can ever do to a mote is to slide one that they sweep to the right.
 pub proof fn mice_only_slide_fallen_motes(mote: Mote, cat: Cat, tick: Int, stroke: Stroke?) {
   spec next = moved(mote, cat, tick, stroke)
   spec is_slid = mote.at.y == 0.0
@@ -96,7 +96,7 @@ pub proof fn mice_only_slide_fallen_motes(mote: Mote, cat: Cat, tick: Int, strok
     and next.at.x > mote.at.x
     and identical(next.flair, mote.flair)
   claim identical(next, drifted(mote, cat, tick))
-    or (is_slid and stroke is not none and not mote.is_stirred_by(cat))
+    or (is_slid and stroke is some(strip) and mote.is_swept_by(strip, cat))
 }
 
 pub spec fn earns_seat(mote: Mote, hoop: Hoop, cat: Cat, tick: Int) -> Bool {
