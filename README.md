@@ -13,6 +13,7 @@ which is four minutes away. The browser remembers your earliest finish on each o
 | Go to a hoop | The hoop, its ring or its ticket | 1 to 7 |
 | Go to the sun | The Bask ticket | B, or Shift+B to run |
 | Pause, or silence the band | The two small buttons | P, M |
+| Choose a day on the playbill | Its card | Arrows, then Enter |
 
 A key that types a letter outside the Latin alphabet counts as the letter in its place on a US keyboard.
 
@@ -59,12 +60,13 @@ The proofs are about the simulation, a tick at a time, and about which things a 
 says what reaches the screen. For that, page tests play a day in step with a show of their own, and
 look for each thing on the canvas. Lengths below are the kitchen's, in which the cat is 130 long.
 
-**The cat gains heat only in sunlight.**
+**The cat gains heat only in sunlight, and so never under a cloud.**
 - Proved: she starts cold, and nothing that can be done to a show raises her heat unless the sun is
   shining on her. Napping there warms her until she's fully hot, and shade cools her until she's cold.
   The sun shines on one patch of 270 by 200, never on the middle of a hoop's ring, and not after sunset.
+  It shines nowhere in the minutes that the day's clouds cover it, and all over the patch otherwise.
 - Only tested: that she naps once she stops, and that the patch is drawn where the sun shines. Its
-  drawn edges are checked at one time of day, and its place at three.
+  drawn edges are checked at one time of day, and its place at three. So is how a cloud is painted.
 
 **The updraft always matches that heat.**
 - Proved: the column's height and its upward speed are fixed shares of her heat, rounded down, whatever
@@ -82,7 +84,8 @@ look for each thing on the canvas. Lengths below are the kitchen's, in which the
   hoop gains nobody unless a mote does that. No hoop loses a performer or takes too many. Each frame
   draws as many specks as there are loose motes, and as many beads as there are seated ones.
 - Only tested: that the specks and beads show in their places, on a rim and in all seven chandeliers,
-  and that those wheel. The cat, the chairs and the acrobats hide the few that are behind them.
+  and that those wheel. The cat, the chairs, the mice and the acrobats hide the few that are behind
+  them, but the chairs hide none that's swept to the wall. Swept dust is padded out with painted fluff.
 
 **Until the show ends, a hoop with room seats every mote that rises through it.** So a stray that she
 throws through a hoop from the sun's edge keeps its seat.
@@ -90,17 +93,28 @@ throws through a hoop from the sun's edge keeps its seat.
   cat is and whatever she's doing.
 
 **Fallen motes wait to be gathered.**
-- Proved: a mote on the floor stays just where it is until the cat's air reaches it. That air goes no
-  farther than 280, and is still when she's lying down cold.
+- Proved: a mote on the floor stays just where it is until the cat's air or a broom reaches it. That
+  air goes no farther than 280, and is still when she's lying down cold.
 - Only tested: that a mote left in the air comes down, and that it can be gathered again, even from a
   corner.
 
-**Every hoop can be filled before sunset.** This means that the day can be won from its start. A
-dawdler may run out of sun.
-- This is tested, by playing. Every day starts from the same kitchen and has no chance in it, and a
-  scripted understudy, who can only send the cat strolling, fills all seven in under half of it. Page
-  tests do it with the keys, and see the day begin alike at three frame rates. Other tests win after a
-  minute of random mischief, and fill any one hoop in the last ninety seconds.
+**The mice only ever slide fallen motes to the right.**
+- Proved: they sweep just in the 15 minutes after each half past, on their two days, and never once the
+  show has ended. Their brooms go from wall to wall at an even pace, and miss no strip of floor. A mote
+  that's on the floor in their way, and out of the cat's air, moves right with them at its own depth.
+  Every other loose mote goes just where the air would have taken it.
+- Only tested: that the cat does just as she would without them, that their dust can be fetched, and
+  that they're painted at their brooms and leave after a win. Nothing checks their vaults and bows.
+
+**Opening Day is the game from before the season, mote for mote.** This is only tested, by one day's
+orders, against figures taken from that game.
+
+**Every hoop can be filled before sunset.** This means that each day can be won from its start, without
+running, by 5:45 pm. A dawdler may run out of sun.
+- This is tested, by playing. No day has any chance in it, and tests win all four with only B and the
+  numbers, pressed on whole seconds, both in the rules and on the page. On Opening Day a scripted
+  understudy wins in under half the time, and the day begins alike at three frame rates. Other tests win
+  it after a minute of random mischief, and fill any one of its hoops in its last ninety seconds.
 - Proved: there are motes enough for every seat, a fully warm cat's column rises past every hoop, and
   a ticket's figure is 15 over the least whole percentage that does. The day is a triumph just when
   all seven are full, and otherwise ends at sunset. A result stands once it's reached, and so does
@@ -115,7 +129,19 @@ hoop has just seated someone.**
 - Only tested: that he does cheer a good nap, his other remarks, and that the bill is chosen as the nap
   begins. So is that lying down with just the figure seats somebody, once for each hoop.
 
-It's also proved that she counts as under a hoop just when her middle is on its ring.
+It's also proved that she counts as under a hoop just when her middle is on its ring, and that a bill is
+a cloudy one just when she's off the rings and under a cloud.
+
+**The forecast names the next change.**
+- Proved: the change that it picks is still to come, and none comes sooner. It picks none only if none
+  is left.
+- Only tested: its wording, and that it goes when the show ends.
+
+**A win opens the next day, and only an earlier win of the same day replaces a record.**
+- Proved: those rules, of the records as they're held in memory, and that the first day not yet won, or
+  else the Gala, is the one to offer and is open.
+- Only tested: that the page notes a win as it happens, saves it, reads an old record, plays no closed
+  day, and carries on when it can't save.
 
 **A bill never covers a cat who naps on a ring, or that hoop.** This is only tested, at 1280 by 800,
 844 by 390 and 390 by 800, with every bill but the one-word encore.
@@ -123,7 +149,7 @@ It's also proved that she counts as under a hoop just when her middle is on its 
 **The curtain call shows all seven hoops at once.** A picture that's too wide shrinks to fit, until the
 next day. This is only tested, won and lost, in six shapes of window.
 
-The controls, the figures that the page shows, the posters and the record are only tested. So is that
+The controls, the figures that the page shows and the posters are only tested. So is that
 the picture comes back after the browser wipes it. The sound's switch is tested, but nothing checks how
 the band sounds. The proofs about flight rely on each mote's traits being from 0 to 1, which is checked
 as it's made.
@@ -134,11 +160,14 @@ All the code is in site/src.
 
 - rules/ is the simulation and its claims, and knows nothing of the page. Start at show.stet.
 - picture/ paints a show on the canvas. Start at scene.stet.
-- words/ has the billing, the ringmaster's remarks, the reviews and the poster alphabet.
+- words/ has the billing, the ringmaster's remarks, the reviews, each day's blurb and the poster
+  alphabet.
 - game.stet holds the state and keeps time. The files beside it are the views, the input and the band.
 
 Each `spec fn` in rules/ states a rule with figures of its own, for the claims to hold the code to. So
-a change to the column's size or a hoop's has to be made in both. proofs/ is written by `stet prove`.
+a change to the column's size, a hoop's or a day's troubles has to be made in both. proofs/ is written
+by `stet prove`.
 
-The page uses Stet's look, dialog, tooltips, shortcuts and icons. It leaves out the shortcuts' help
-sheet, since most of the help is about the pointer and held keys, which that sheet can't list.
+The page uses Stet's look, dialog, tooltips, shortcuts, list keys and icons. It leaves out the
+shortcuts' help sheet, since most of the help is about the pointer and held keys, which that sheet can't
+list.
