@@ -5,11 +5,17 @@ acrobats. Bask in the sun to warm your fur, stroll into the shade with the troup
 nap under a hoop so that your warm air lifts them through it. Fill all seven hoops before sunset,
 which is four minutes away. The browser remembers your earliest finish on each of the season's days.
 
+**A question for the owner: should a tickle warm her in the shade?** The ticket for tickling doesn't
+mention the sun, but SPEC.md says that she gains heat only in sunlight, and that rule was kept. So in
+the shade, on a ring or under a cloud, she only flicks an ear. To make up a ticket's figure, tickle her
+before she leaves the sun.
+
 | To | Pointer or finger | Keys |
 |-|-|-|
 | Stroll | Click, tap or drag on the floor | Arrows or WASD |
 | Run, which scatters the dust | Double-click or double-tap | Hold Shift while steering |
 | Nap | Stop | Let go |
+| Tickle her as she naps | Click or tap her body or head | T |
 | Go to a hoop | The hoop, its ring or its ticket | 1 to 7 |
 | Go to the sun | The Bask ticket | B, or Shift+B to run |
 | Pause, or silence the band | The two small buttons | P, M |
@@ -19,6 +25,19 @@ A key that types a letter outside the Latin alphabet counts as the letter in its
 
 A ticket's figure is the warmth to lie down with. It's 15 points more than the least whose column
 reaches its hoop, since shade costs five points a second while the motes climb.
+
+## Tickling
+
+- **A tickle in the sun makes her purr,** which is worth 15 points of warmth at once, up to 100%. She
+  wriggles under a "Prrr!" for a second, and is heard unless the band is silenced. It's the same nap.
+- **One that can't warm her only flicks an ear,** and starts no wait. That's when she's out of the sun,
+  has 100%, or purred less than 10 clock minutes ago. Each day begins with no wait.
+- **She can be tickled only while she naps and the show is on.** At other times T does nothing, and a
+  press on her is a press on the floor. So is one on her tail.
+- **A tickle is never half of a double click,** so it starts no run. A drag that begins on her leads her
+  away once it leaves her, at a stroll unless Shift was held.
+- **She hides the ring that she lies on,** so a press there tickles her. A hoop that hangs in front of
+  her is still the hoop.
 
 ## The season
 
