@@ -80,9 +80,8 @@ fn fingerprint(show: Show) -> u64 {
   digest
 }
 
-// A saved record is fair only as long as this holds.
-test "the same orders give the day that they always have, mote for mote" {
-  var show = Show()
+fn tour_of_hoops(day: Day) -> Show {
+  var show = Show(day)
   for hoop in Hoop.all {
     pass(edit show, 10)
     show.send_cat(hoop.mark(), :stroll)
@@ -90,8 +89,23 @@ test "the same orders give the day that they always have, mote for mote" {
     show.send_cat(sun.center(show.time), :run)
   }
 
+  show
+}
+
+// A saved record is fair only as long as this holds.
+test "the same orders give the day that they always have, mote for mote" {
+  show = tour_of_hoops(:opening_day)
   expect show.troupe.acts.map(act => act.seated()) == [80, 95, 38, 130, 37, 21, 42]
   expect fingerprint(show) == 12154057616949849242
+}
+
+test "the same orders give the other three days as they always have, mote for mote" {
+  (day, digest) = each(
+    (Day.passing_clouds, u64(11000880838015286753)),
+    (Day.spring_cleaning, u64(3314840699612502626)),
+    (Day.grand_gala, u64(9733085878430798140)),
+  )
+  expect fingerprint(tour_of_hoops(day)) == digest
 }
 
 // The warmth that she'd lie down with, if she set out for the hoop now.
