@@ -10,6 +10,10 @@ pub type Heat = Int where 0 <= it <= full_heat
 const basking_gain = 3
 const shade_loss = 1
 
+// A purr is worth 15 points of warmth, and she won't give another for ten minutes of the clock.
+const purr_gain = 15 * full_heat / 100
+const purr_wait = 10 * sun.ticks_per_minute
+
 // The ticks that she takes to lie down.
 const settling_ticks = 18
 
@@ -31,6 +35,9 @@ pub type Cat {
   pub readonly heat_at_nap: Heat = 0,
   pub readonly errand: Errand? = none,
   pub readonly naps: Int = 0,
+  // When a tickle last made her purr, and when one last got only a flick of her ear.
+  pub readonly purred_at: Time? = none,
+  pub readonly flicked_at: Time? = none,
   ticks_still: Int = 0,
 }
   claim @at.is_indoors()
@@ -73,6 +80,19 @@ pub fn Cat.halt(edit self) {
   claim @heat == old @heat
 
   @errand = none
+}
+
+// She gains heat only in sunlight, so a tickle can't warm her anywhere else.
+pub fn Cat.tickle(edit self, day: Day, time: Time) {
+  require @posture() == :napping
+
+  is_too_soon = @purred_at is some(last) and time - last < purr_wait
+  if is_too_soon or @heat == full_heat or not sun.shines_on(@at, day, time) {
+    @flicked_at = time
+  } else {
+    @heat = min(@heat + purr_gain, full_heat)
+    @purred_at = time
+  }
 }
 
 pub fn Cat.advance(edit self, day: Day, time: Time) {

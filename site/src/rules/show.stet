@@ -30,6 +30,20 @@ pub type Show {
   claim every method {
     if sun.is_under_cloud(@day, @time) { @cat.heat <= old @cat.heat }
   }
+  // Two purrs are at least ten minutes of the clock apart, and the clock never goes back.
+  claim every method {
+    @cat.purred_at == old @cat.purred_at
+      or (@cat.purred_at == @time and is_wait_over(old @cat.purred_at, @time))
+  }
+  claim every method { @time >= old @time }
+  // Between ticks, nothing but a purr warms her.
+  claim every method except [advance] {
+    if @cat.heat > old @cat.heat { @cat.purred_at != old @cat.purred_at }
+  }
+  // Only a tickle makes her purr or flick an ear.
+  claim every method except [tickle_cat] {
+    @cat.purred_at == old @cat.purred_at and @cat.flicked_at == old @cat.flicked_at
+  }
   claim every method { @day == old @day }
   claim every method except [advance] { identical(@troupe, old @troupe) and @time == old @time }
   // She remembers the heat that a nap began with, for as long as it lasts.
@@ -40,9 +54,15 @@ pub type Show {
     }
   }
 
+// What the claims mean by the wait after a purr. It has a figure of its own.
+spec fn is_wait_over(purred_at: Time?, time: Time) -> Bool {
+  if purred_at is some(last) { time >= last + 240 } else { true }
+}
+
 // The cat makes her own entrance, from the wings into the sun.
 pub fn Show.new(day: Day = :opening_day, seed: Int = house_seed) -> Show {
   claim result.day == day and result.cat.heat == 0 and result.time == 0
+  claim result.cat.purred_at is none
 
   var cat = Cat(wings)
   cat.send(sun.center(0), :stroll)
@@ -74,6 +94,34 @@ pub fn Show.halt_cat(edit self) {
   claim @cat.heat == old @cat.heat
 
   @cat.halt()
+}
+
+pub fn Show.is_cat_ticklish(self) -> Bool { @outcome() is none and @cat.posture() == :napping }
+
+pub fn Show.tickle_cat(edit self) {
+  spec is_felt = old @outcome() is none and old @cat.posture() == :napping
+  spec can_warm = old sun.shines_on(@cat.at, @day, @time)
+    and old @cat.heat < 1200
+    and old is_wait_over(@cat.purred_at, @time)
+  claim if not is_felt { identical(self, old self) }
+
+  // She purrs, for 15 points of 12 each, or else only flicks an ear.
+  claim if is_felt and can_warm {
+    @cat.heat == min(old @cat.heat + 180, 1200)
+      and @cat.purred_at == @time
+      and @cat.flicked_at == old @cat.flicked_at
+  }
+
+  claim if is_felt and not can_warm {
+    @cat.heat == old @cat.heat and @cat.purred_at == old @cat.purred_at and @cat.flicked_at == @time
+  }
+
+  // It never moves her, wakes her or cools her, and never takes her past 100%.
+  claim identical(@cat.at, old @cat.at) and identical(@cat.heading, old @cat.heading)
+  claim @cat.posture() == old @cat.posture() and @cat.naps == old @cat.naps and @naps == old @naps
+  claim @cat.heat >= old @cat.heat and @cat.warmth_percent() <= 100
+
+  if @is_cat_ticklish() { @cat.tickle(@day, @time) }
 }
 
 pub fn Show.advance(edit self) {
