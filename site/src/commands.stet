@@ -6,13 +6,14 @@ import ./game
 import ./rules/cat { Pace }
 import ./rules/hoops { Hoop }
 
-type Order = bask(Pace) | perform(Hoop) | pause | mute
+type Order = bask(Pace) | perform(Hoop) | tickle | pause | mute
 
 const commands = Hoop.all.map(hoop => command_for(hoop)) + other_commands
 
 const other_commands: List<Command<Order>> = [
   Command { id: Order.bask(:stroll), label: "Stroll to the sun", keys: "b" },
   Command { id: Order.bask(:run), label: "Run to the sun", keys: "shift+b" },
+  Command { id: Order.tickle, label: "Tickle her", keys: "t" },
   Command { id: Order.pause, label: "Interval", keys: "p" },
   Command { id: Order.mute, label: "Sound", keys: "m" },
 ]
@@ -47,5 +48,6 @@ pub fn key_down(event: KeyEvent) {
     :mute => band.toggle()
     :pause => if game.phase == :interval { game.resume() } else { game.pause() }
     :perform(hoop) => game.send_cat(hoop.mark(), :stroll)
+    :tickle => game.tickle_cat()
   }
 }

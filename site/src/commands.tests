@@ -17,9 +17,9 @@ fn us_presses() -> List<KeyEvent> {
   presses
 }
 
-test "four presses of a letter give an order" {
+test "five presses of a letter give an order" {
   expect us_presses().filter_map(press => order(press))
-    == [:bask(:stroll), :bask(:run), :mute, :pause]
+    == [:bask(:stroll), :bask(:run), :mute, :pause, :tickle]
 }
 
 // In B's place, an Arabic keyboard types two letters, and a Thai one a vowel that's written above.

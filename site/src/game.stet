@@ -59,6 +59,10 @@ pub fn send_cat(to: Spot, pace: Pace) {
 
 pub fn send_cat_to_sun(pace: Pace) { send_cat(sun.center(@show.time), pace) }
 
+pub fn tickle_cat() {
+  if @phase == :performance { @show.tickle_cat() }
+}
+
 pub fn steer(way: Spot, pace: Pace) {
   if @phase != :performance { return }
   @steering = Steering { way: way.with_length(steering_lead), pace }
