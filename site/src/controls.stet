@@ -2,6 +2,7 @@
 import ./game { Phase }
 import ./picture/aim
 import ./picture/lens { Pixel }
+import ./picture/star
 import ./rules/cat { Pace }
 import ./rules/room { Spot }
 
@@ -18,10 +19,11 @@ table direction_of(code: Str) -> Spot? {
   else                   => none
 }
 
-data Lead { pointer: Int, pace: Pace }
+// A pointer that has tickled her leads her nowhere until it leaves her.
+data Lead { pointer: Int, pace: Pace, is_tickling: Bool = false }
 
 // A run of quick presses belongs to the phase in which it began.
-data Press { event: PointerEvent, phase: Phase }
+data Press { event: PointerEvent, phase: Phase, is_tickle: Bool }
 
 var lead: Lead? = none
 var last_press: Press? = none
@@ -33,14 +35,21 @@ pub fn press(event: PointerEvent) {
 
   // The rest of a double click that took down a poster isn't meant for the floor behind it.
   if earlier is some(first) and first.phase != game.phase { return }
-  @lead = Lead { pointer: event.id, pace: pace_for(event.shift or earlier is not none) }
+  if game.is_cat_ticklish and aim.is_on_cat(pixel_of(event), game.show.cat) {
+    @lead = Lead { pointer: event.id, pace: pace_for(event.shift), is_tickling: true }
+    return game.tickle_cat()
+  }
+
+  is_doubled = earlier is some(first) and not first.is_tickle
+  @lead = Lead { pointer: event.id, pace: pace_for(event.shift or is_doubled) }
   drag(event)
 }
 
 // This hears a press anywhere on the page, after `press` has heard one on the picture.
 pub fn note_press(event: PointerEvent) {
   if event.button != 0 { return }
-  @last_press = Press { event, phase: press_repeated_by(event)?.phase else game.phase }
+  phase = press_repeated_by(event)?.phase else game.phase
+  @last_press = Press { event, phase, is_tickle: @lead?.is_tickling else false }
 }
 
 fn press_repeated_by(event: PointerEvent) -> Press? {
@@ -53,8 +62,14 @@ fn press_repeated_by(event: PointerEvent) -> Press? {
 pub fn drag(event: PointerEvent) {
   held = @lead else return
   if held.pointer != event.id { return }
-  pixel = Pixel { x: event.x * lens.width / event.width, y: event.y * lens.height / event.height }
+  pixel = pixel_of(event)
+  if held.is_tickling and star.covers(game.show.cat, pixel) { return }
+  @lead = Lead { ..held, is_tickling: false }
   game.send_cat(aim.spot_for(pixel), held.pace)
+}
+
+fn pixel_of(event: PointerEvent) -> Pixel {
+  Pixel { x: event.x * lens.width / event.width, y: event.y * lens.height / event.height }
 }
 
 pub fn lift(event: PointerEvent) {

@@ -30,6 +30,7 @@ var stand_in = Understudy.basking
 var steering: Steering? = none
 
 live is_over = @show.outcome() is not none
+pub live is_cat_ticklish = @phase == :performance and @show.is_cat_ticklish()
 
 pub fn raise_curtain(day: Day) {
   @phase = :performance
@@ -60,7 +61,7 @@ pub fn send_cat(to: Spot, pace: Pace) {
 pub fn send_cat_to_sun(pace: Pace) { send_cat(sun.center(@show.time), pace) }
 
 pub fn tickle_cat() {
-  if @phase == :performance { @show.tickle_cat() }
+  if @is_cat_ticklish { @show.tickle_cat() }
 }
 
 pub fn steer(way: Spot, pace: Pace) {

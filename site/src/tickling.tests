@@ -1,6 +1,8 @@
 // Tickling, on the page. A second is two and a half minutes of the clock.
 import test_tabs { BrowserTab, css, wait }
-import ./helpers { open_show, scene }
+import ./helpers { click_at, open_show, point_at, scene }
+import ./picture/lens { Pixel }
+import ./rules/room { Spot }
 import ./rules/season { Day }
 
 with test_tabs
@@ -72,4 +74,97 @@ test "T does nothing in the interval, even when she's ready to purr" {
   tab.press("t")
   tab.press("p")
   expect clock_and_warmth(tab) == "9:10 am, Warmth 26%"
+}
+
+const windows = [(1280, 800), (844, 390), (390, 800)]
+
+// She takes her first nap here. These are the middle of her body, and the floor a cat's length on.
+const first_bed = Spot { x: -364.5, z: 270.0 }
+const her_middle = lens.project(first_bed.raised(25.0))
+const beside_her = lens.on_floor(first_bed.plus(Spot { x: 130.0, z: 0.0 }))
+
+fn open_in_window(window: Int) -> BrowserTab {
+  tab = open_at(10)
+  tab.resize(windows[window].0, windows[window].1)
+  tab
+}
+
+fn tap(tab: BrowserTab, pixel: Pixel) {
+  scale = tab.bounding_box(css("canvas")).width / lens.width
+  tab.finger_down(css("canvas"), pixel.x * scale, pixel.y * scale)
+  tab.finger_up()
+}
+
+test "a tap or a double click on her is one purr, and a tap beside her sends her strolling" {
+  set_time_limit(6m)
+  tab = open_in_window(each(0..3))
+  if each(false, true) {
+    for _ in 0..2 { click_at(tab, her_middle.x, her_middle.y) }
+  } else {
+    tap(tab, her_middle)
+  }
+
+  expect clock_and_warmth(tab) == "9:10 am, Warmth 41%"
+  expect scene(tab) == "The cat is napping in the sun."
+  tap(tab, beside_her)
+  expect scene(tab) == "The cat is strolling in the sun."
+}
+
+test "a drag that begins on her leads her away once it leaves her, and can then cross her" {
+  set_time_limit(6m)
+  tab = open_in_window(each(0..3))
+  point_at(tab, her_middle.x, her_middle.y)
+  tab.pointer_down()
+  point_at(tab, her_middle.x + 60.0, her_middle.y)
+  expect clock_and_warmth(tab) == "9:10 am, Warmth 41%"
+  expect scene(tab) == "The cat is napping in the sun."
+  point_at(tab, beside_her.x, beside_her.y)
+  expect scene(tab) == "The cat is strolling in the sun."
+
+  // This is a much shorter walk than the one to the floor beside her.
+  point_at(tab, her_middle.x, her_middle.y + 20.0)
+  tab.pointer_up()
+  wait(600ms)
+  expect scene(tab) == "The cat is napping in the sun."
+}
+
+test "a double click that begins on her is no run, even if it slips off her or is dragged" {
+  set_time_limit(4m)
+  tab = open_at(10)
+  click_at(tab, her_middle.x, her_middle.y)
+  point_at(tab, her_middle.x, her_middle.y + each(0.0, 50.0))
+  tab.pointer_down()
+  point_at(tab, beside_her.x, beside_her.y)
+  expect scene(tab) == "The cat is strolling in the sun."
+}
+
+test "a press on her while she settles still gets her up, and two make her run" {
+  set_time_limit(4m)
+  tab = open_at(5)
+  wait(200ms)
+  expect scene(tab) == "The cat is settling in the sun."
+  click_at(tab, her_middle.x, her_middle.y)
+  expect scene(tab) == "The cat is strolling in the sun."
+  click_at(tab, her_middle.x, her_middle.y)
+  expect scene(tab) == "The cat is running in the sun."
+}
+
+test "on a ring a press on her doesn't warm her or wake her, until the show has ended" {
+  set_time_limit(6m)
+  tab = open_show(frame_rate: 2)
+  tab.resize(700, 400)
+  wait(10s)
+  tab.press("2")
+  wait(4s)
+
+  // This is her head, which is too far from the ring's middle to count as the ring.
+  head = lens.project(Spot { x: -500.0, z: 70.0 }.raised(35.0))
+  before = clock_and_warmth(tab)
+  click_at(tab, head.x, head.y)
+  expect scene(tab) == "The cat is napping under the Kettle hoop."
+  expect clock_and_warmth(tab) == before
+  wait(227s)
+  expect clock_and_warmth(tab) == "7:00 pm, Warmth 0%"
+  click_at(tab, head.x, head.y)
+  expect scene(tab) == "The cat is strolling under the Kettle hoop."
 }

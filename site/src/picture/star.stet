@@ -2,7 +2,7 @@
 import browser
 import math { pi, tau }
 import ../rules/cat { Cat }
-import ./lens
+import ./lens { Pixel }
 import ./paint { Pen, blend, cream, disc, gold, ink, line, oval, scarlet, shape }
 
 const girth = 1.15
@@ -41,9 +41,21 @@ pub fn draw(pen: Pen, cat: Cat, seconds: F64) {
   paint.at(pen, lens.on_floor(cat.at), () => {
     paint.shining(pen, () => paint.glow(pen, "255 110 30", 0.4 * cat.warmth(), 0, -30, 130))
     oval(pen, "rgb(30 4 8 / 0.45)", 0, 5, 72, 15)
-    pen.scale(if cat.heading.x < 0.0 { -girth } else { girth }, girth)
+    pen.scale(girth * facing(cat), girth)
     figure(pen, pose)
   })
+}
+
+// Whether a pixel is on her body or her head, as she's drawn lying down. Each is taken as an oval.
+pub fn covers(cat: Cat, pixel: Pixel) -> Bool {
+  paws = lens.on_floor(cat.at)
+  x = (pixel.x - paws.x) / (paws.scale * girth * facing(cat))
+  y = (pixel.y - paws.y) / (paws.scale * girth)
+  (x / 62.0).hypot((y + 22.0) / 34.0) < 1.0 or ((x - 51.0) / 38.0).hypot((y + 34.0) / 40.0) < 1.0
+}
+
+fn facing(cat: Cat) -> F64 {
+  if cat.heading.x < 0.0 { -1.0 } else { 1.0 }
 }
 
 fn figure(pen: Pen, pose: Pose) {
