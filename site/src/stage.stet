@@ -1,9 +1,11 @@
-// The canvas, and the loop that paints it.
+// The canvas, the loop that paints it, and the lettering of a purr.
 import browser
 import ./controls
 import ./game
+import ./lettering { Lettering }
 import ./picture/lens
 import ./picture/scene { Scene }
+import ./picture/star
 import ./rules/hoops
 import ./rules/show { Show }
 
@@ -11,7 +13,8 @@ import ./rules/show { Show }
 const most_rows = 1260
 
 pub view Stage() {
-  live cat_across = lens.on_floor(game.show.cat.at).x / lens.width
+  live paws = lens.on_floor(game.show.cat.at)
+  live cat_across = @paws.x / lens.width
 
   <canvas
     role="img"
@@ -24,6 +27,15 @@ pub view Stage() {
     on.pointerup={controls.lift(event)}
     on.pointercancel={controls.lift(event)}
   ></canvas>
+  if game.phase == :performance and star.is_purring(game.show.cat, game.show.seconds()) {
+    <p
+      class="purr"
+      style.--cat-across={@cat_across.round_to(4)}
+      style.--cat-down={(@paws.y / lens.height).round_to(4)}
+    >
+      <Lettering text="Prrr!"/>
+    </p>
+  }
 }
 
 fn describe(show: Show) -> Text {

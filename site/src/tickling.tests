@@ -1,6 +1,6 @@
 // Tickling, on the page. A second is two and a half minutes of the clock.
-import test_tabs { BrowserTab, css, wait }
-import ./helpers { click_at, open_show, point_at, scene }
+import test_tabs { BrowserTab, css, open_tab, wait }
+import ./helpers { box_around, click_at, color_at, is_inside, open_show, point_at, scene }
 import ./picture/lens { Pixel }
 import ./rules/room { Spot }
 import ./rules/season { Day }
@@ -167,4 +167,57 @@ test "on a ring a press on her doesn't warm her or wake her, until the show has 
   expect clock_and_warmth(tab) == "7:00 pm, Warmth 0%"
   click_at(tab, head.x, head.y)
   expect scene(tab) == "The cat is strolling under the Kettle hoop."
+}
+
+test "a purr is lettered over her for a second, and a flick of the ear isn't" {
+  set_time_limit(6m)
+  tab = open_in_window(each(0..3))
+  tab.set_reduced_motion(true)
+  tab.press("t")
+  expect tab.texts(css(".purr")) == ["Prrr!"]
+  word = tab.bounding_box(css(".purr svg"))
+  expect is_inside(word, tab.bounding_box(css(".proscenium"))) and word.height > 30.0
+  expect is_inside(word, box_around(tab, first_bed.raised(96.0), 80.0, 130.0, 0.0))
+  wait(800ms)
+  expect tab.is_visible("Prrr!")
+  wait(400ms)
+  tab.press("t")
+  expect not tab.is_visible("Prrr!")
+}
+
+// Her fur is much paler than the floor behind her. The place is so far ahead, and so high.
+fn is_fur_at(tab: BrowserTab, ahead: F64, high: F64) -> Bool {
+  pixel = lens.project(first_bed.plus(Spot { x: ahead, z: 0.0 }).raised(high))
+  color_at(tab, pixel.x, pixel.y).g > 120
+}
+
+fn is_rump_up(tab: BrowserTab) -> Bool { is_fur_at(tab, -46.0, 56.0) }
+
+fn is_ear_up(tab: BrowserTab) -> Bool { is_fur_at(tab, 87.0, 58.6) }
+
+test "a purr's wriggle lifts her rump, and a flick only lowers her ear" {
+  set_time_limit(4m)
+  tab = open_at(10)
+  tab.resize(1280, 800)
+  tab.press("t")
+  wait(400ms)
+  expect is_rump_up(tab)
+  wait(800ms)
+  expect not is_rump_up(tab) and is_ear_up(tab)
+  tab.press("t")
+  wait(200ms)
+  expect not is_rump_up(tab) and not is_ear_up(tab)
+  wait(400ms)
+  expect is_ear_up(tab)
+}
+
+test "behind the playbill, neither T nor a press on her makes her purr" {
+  set_time_limit(4m)
+  tab = open_tab("/")
+  tab.set_frame_rate(5)
+  wait(4s)
+  tab.press("t")
+  click_at(tab, her_middle.x, her_middle.y)
+  wait(400ms)
+  expect scene(tab) == "The cat is napping in the sun." and not is_rump_up(tab)
 }

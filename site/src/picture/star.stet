@@ -2,12 +2,14 @@
 import browser
 import math { pi, tau }
 import ../rules/cat { Cat }
+import ../rules/sun { Time }
 import ./lens { Pixel }
 import ./paint { Pen, blend, cream, disc, gold, ink, line, oval, scarlet, shape }
 
 const girth = 1.15
 const body = "M-50 2C-52-34-14-32 8-28C34-30 48-18 48 2C48 32-48 34-50 2z"
-const head = "M-25-4L-26-35L-9-21Q0-23 9-21L26-35L25-4C34 28-34 28-25-4z"
+const flick_seconds = 0.5
+const purr_seconds = 1.0
 
 data Pose {
   fur: Text,
@@ -19,12 +21,17 @@ data Pose {
   swing: F64,
   is_running: Bool,
   seconds: F64,
+  // How far she's rolled to one side by a purr, from -1 to 1, and her ear is flicked, from 0 to 1.
+  wriggle: F64,
+  flick: F64,
 }
 
 // Her fur shows her heat. It's ashen when she's cold, and marmalade when she's warm.
 fn pose_of(cat: Cat, seconds: F64) -> Pose {
   is_running = cat.posture() == :running
   repose = (cat.repose() * pi / 2.0).sin()
+  purr = share_of_answer(cat.purred_at, purr_seconds, seconds) else 0.0
+  flick = share_of_answer(cat.flicked_at, flick_seconds, seconds) else 0.0
   Pose {
     fur: paint.mix((186, 158, 150), (255, 138, 30), cat.warmth()),
     stripes: paint.mix((128, 104, 108), (204, 74, 16), cat.warmth()),
@@ -33,7 +40,19 @@ fn pose_of(cat: Cat, seconds: F64) -> Pose {
     swing: (if is_running { 27.0 } else { 14.0 }) * (1.0 - repose),
     is_running,
     seconds,
+    wriggle: (3.0 * tau * purr).sin() * (pi * purr).sin(),
+    flick: (tau * flick).sin().abs(),
   }
+}
+
+// How far she is through her answer to a tickle, from 0 to 1, or none if she isn't giving it.
+fn share_of_answer(began: Time?, length: F64, seconds: F64) -> F64? {
+  share = (seconds - F64(try began) * sun.tick_seconds) / length
+  if share < 1.0 { share } else { none }
+}
+
+pub fn is_purring(cat: Cat, seconds: F64) -> Bool {
+  share_of_answer(cat.purred_at, purr_seconds, seconds) is not none
 }
 
 pub fn draw(pen: Pen, cat: Cat, seconds: F64) {
@@ -60,7 +79,8 @@ fn facing(cat: Cat) -> F64 {
 
 fn figure(pen: Pen, pose: Pose) {
   clearance = blend(47.0, 20.0, pose.repose) + pose.swing * 0.14 * pose.gait.sin()
-  pen.translate(0, -clearance)
+  pen.translate(0, -clearance - 4.0 * pose.wriggle.abs())
+  pen.rotate(0.13 * pose.wriggle)
   tail(pen, pose)
 
   // At a stroll her legs move in diagonal pairs, and at a run she bounds.
@@ -72,9 +92,9 @@ fn figure(pen: Pen, pose: Pose) {
   paint.apart(pen, () => torso(pen, pose))
 
   pen.translate(48, blend(if pose.is_running { -12.0 } else { -24.0 }, -7.0, pose.repose))
-  pen.rotate(0.2 * pose.repose)
+  pen.rotate(0.2 * pose.repose - 0.35 * pose.wriggle)
   ruff(pen)
-  outlined(pen, pose.fur, head)
+  head(pen, pose)
   face(pen, pose)
   top_hat(pen, pose)
 }
@@ -98,7 +118,7 @@ fn leg(pen: Pen, pose: Pose, color: Str, hip: F64, lag: F64, length: F64) {
 
 fn tail(pen: Pen, pose: Pose) {
   droop = if pose.is_running { 0.6 } else { pose.repose }
-  sway = 9.0 * (pose.seconds * 2.2).sin()
+  sway = 9.0 * (pose.seconds * 2.2).sin() + 16.0 * pose.wriggle
   bend = "{blend(-52.0, -98.0, droop)} {blend(-54.0, 30.0, droop)}"
   tip = "{blend(-74.0, -104.0, droop) + sway} {blend(-68.0, 0.0, droop) - sway * droop}"
   path = "M-42-4C-80 {blend(-12.0, 18.0, droop)} {bend} {tip}"
@@ -126,8 +146,16 @@ fn ruff(pen: Pen) {
   }
 }
 
+// The ear that she flicks is the one that her hat leaves free.
+fn head(pen: Pen, pose: Pose) {
+  (x, y) = (16.0 * pose.flick, 14.0 * pose.flick)
+  outline = "M-25-4L-26-35L-9-21Q0-23 9-21L{26.0 + x} {y - 35.0}L25-4C34 28-34 28-25-4z"
+  outlined(pen, pose.fur, outline)
+  shape(pen, "#e8807a", "M-22-28l9 8-8 6zM{22.0 + 0.8 * x} {0.7 * y - 28.0}L13-20l8 6z")
+  if pose.flick > 0.4 { line(pen, cream, 2, "M32-39q10 2 15 10M38-45q9 2 14 9") }
+}
+
 fn face(pen: Pen, pose: Pose) {
-  shape(pen, "#e8807a", "M-22-28l9 8-8 6zM22-28l-9 8 8 6z")
   line(pen, pose.stripes, 2.5, "M-4-18v6M2-19v8M8-18v6")
   oval(pen, cream, 3, 10, 13, 9)
   shape(pen, scarlet, "M-1 4h8l-4 5z")
