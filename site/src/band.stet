@@ -1,6 +1,7 @@
-// The band: a sleepy waltz, a chime as motes take their seats, and a fanfare for each full hoop.
-// Notes are given in semitones above middle C.
+// The band: a sleepy waltz, a chime as motes take their seats, a fanfare for each full hoop, and
+// the cat's purr. Notes are given in semitones above middle C.
 import browser
+import math { pi }
 import storage
 import ./game
 
@@ -28,12 +29,18 @@ const waltz = [
 const chimes = [24, 26, 28, 31, 33, 36]
 const fanfare = [7, 12, 16, 19, 16, 19, 24]
 
+// A purr is a roll of short pulses. The upper note is for a phone, which can't sound the lower one.
+const purr = [-19, 1]
+const purr_pulses = 24
+const pulse_seconds = 0.04
+
 live muting = storage.slot("is_muted", false)
 pub live is_muted = @muting.value
 
 live is_playing = game.phase == :performance and not @is_muted
 live seated = game.show.troupe.acts.sum(act => act.seated())
 live hoops_filled = game.show.troupe.hoops_filled()
+live purred_at = game.show.cat.purred_at
 
 // A browser allows sound only after a click or a key press, so this is made for the first note.
 var audio: AudioContext? = none
@@ -89,4 +96,16 @@ task sound_fanfare {
 
   if @hoops_filled == 0 { return }
   for step, note in fanfare { play(note, 0.1, 0.9, delay: F64(step) * 0.11) }
+}
+
+task sound_purr {
+  restart on @purred_at
+
+  if @purred_at is none { return }
+  for pulse in 0..purr_pulses {
+    swell = (pi * (F64(pulse) + 0.5) / F64(purr_pulses)).sin()
+    for note in purr {
+      play(note, 0.04 + 0.14 * swell, 1.5 * pulse_seconds, delay: F64(pulse) * pulse_seconds)
+    }
+  }
 }
