@@ -168,7 +168,7 @@ dd { margin: 0 }
   }
 
   .interval h2 { font-size: 13vh }
-  .interval dl { row-gap: 0.3em; padding-block: 0.5em }
+  .interval dl { row-gap: 0.15em; padding-block: 0.5em }
   .interval dl, .interval .choices { grid-column: span 3 }
 }
 

@@ -57,6 +57,7 @@ const directions = [
   ("Stroll", "Click, tap or drag on the floor. Or hold the arrow keys or WASD."),
   ("Run", "Double-click or double-tap. Or hold Shift as you click or steer."),
   ("Nap", "Just stop. She needs no encouragement."),
+  ("Tickle", "Tap her or press T as she naps in the sun. A purr is 15 points, once in 10 minutes."),
   ("To a hoop", "Pick its ring or its ticket, or press 1 to 7."),
   ("To the sun", "Pick the Bask ticket, or press B. Shift and B runs there."),
   ("Warmth", "A ticket's figure is the warmth to lie down with. Shade costs five points a second."),

@@ -1,4 +1,4 @@
-import test_tabs { BrowserTab, becomes_true, css, open_tab, role, wait }
+import test_tabs { BoundingBox, BrowserTab, becomes_true, css, open_tab, role, wait }
 import ./helpers { Twins, chosen_day, is_inside, open_basking, open_playbill, open_show, scene }
 import ./rules/show { Show }
 
@@ -43,6 +43,15 @@ test "the interval's help explains the tickets' figures" {
   tab.press("p")
   expect tab.is_visible(
     "A ticket's figure is the warmth to lie down with. Shade costs five points a second."
+  )
+}
+
+test "the interval's help explains tickling" {
+  set_time_limit(4m)
+  tab = open_show()
+  tab.press("p")
+  expect tab.is_visible(
+    "Tap her or press T as she naps in the sun. A purr is 15 points, once in 10 minutes."
   )
 }
 
@@ -182,6 +191,7 @@ test "the interval's poster shows whole, on a phone too" {
   for (width, height) in [(844, 390), (390, 800), (667, 375), (1280, 800)] {
     tab.resize(width, height)
     poster = tab.bounding_box(css("dialog"))
+    expect is_inside(poster, BoundingBox { x: 0.0, y: 0.0, width: F64(width), height: F64(height) })
     for part in tab.bounding_boxes(css("dialog > *")) { expect is_inside(part, poster) }
   }
 }
