@@ -19,33 +19,6 @@ pub fn draw_fallen(pen: Pen, motes: [Mote]) {
   }
 }
 
-// Swept motes all lie on one line, where hundreds would look like a thread. This fluffs them up:
-// each gets a stray grain beside it, and a few get a puff or a glint.
-pub fn draw_bank(pen: Pen, motes: [Mote], x: F64, seconds: F64) {
-  swept = motes.filter(mote => mote.is_fallen() and mote.at.x == x)
-  for mote in swept {
-    (at, flair) = (lens.project(mote.at), mote.flair)
-    if flair.daring > 0.9 {
-      paint.disc(pen, "rgb(226 189 138 / 0.25)", at.x, at.y - 2.0, 4.0 + 7.0 * flair.spread)
-    }
-  }
-
-  pen.fill_style = "#e2bd8a"
-  for mote in swept {
-    (at, flair) = (lens.project(mote.at), mote.flair)
-    pen.fill_rect(at.x - 1.0, at.y - 1.0, 2, 2)
-    pen.fill_rect(at.x + 44.0 * (flair.phase - 0.5) * flair.spread, at.y - 9.0 * flair.daring, 2, 2)
-  }
-
-  paint.traced(pen, "white", () => {
-    for mote in swept {
-      if mote.flair.spread < 0.12 {
-        trace_glint(pen, lens.project(mote.at), seconds * 0.5 + mote.flair.phase * 9.0)
-      }
-    }
-  })
-}
-
 pub fn draw_aloft(pen: Pen, motes: [Mote], seconds: F64) {
   claim speck.calls.size == motes.count(mote => not mote.is_fallen())
 

@@ -6,6 +6,7 @@ import ./aim
 import ./chandelier
 import ./daylight
 import ./dust
+import ./heaps
 import ./kitchen
 import ./lens
 import ./paint { Pen }
@@ -73,7 +74,5 @@ fn draw_figures(pen: Pen, show: Show) {
 // The high chair stands against the right wall, and mustn't hide the dust that's left there.
 fn draw_chairs(pen: Pen, show: Show) {
   rigging.draw_chairs(pen)
-  if show.day.has_mice {
-    dust.draw_bank(pen, show.troupe.loose, room.half_width, show.seconds())
-  }
+  if show.day.has_mice { heaps.draw_through_chair(pen, show.troupe.loose) }
 }

@@ -7,7 +7,7 @@ import ../rules/mice { crossing_ticks }
 import ../rules/room { Spot }
 import ../rules/show { Show }
 import ./curtains
-import ./dust
+import ./heaps
 import ./lens
 import ./paint { Pen, blend, brass, cream, disc, gold, ink, line, oval, scarlet, shape }
 
@@ -51,12 +51,11 @@ fn on_duty(ticks: Int) -> Rank? {
   Rank { x, raised, bow: (pi * F64(bowed) / F64(bow_ticks)).sin() }
 }
 
-// The roll of fluff that the brooms are pushing.
+// The dust that they've left at the wall, and that their brooms are pushing.
 pub fn draw_sweepings(pen: Pen, show: Show) {
+  if show.day.has_mice { heaps.draw(pen, show.troupe.loose, room.half_width) }
   stroke = mice.stroke(show.day, show.time) else return
-  if stroke.to < room.half_width {
-    dust.draw_bank(pen, show.troupe.loose, stroke.to, show.seconds())
-  }
+  if stroke.to < room.half_width { heaps.draw(pen, show.troupe.loose, stroke.to) }
 }
 
 // Draws those whose lanes are between two depths, so that the cat and the chairs can go among them.
