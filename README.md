@@ -80,12 +80,23 @@ says what reaches the screen. For that, page tests play a day in step with a sho
 look for each thing on the canvas. Lengths below are the kitchen's, in which the cat is 130 long.
 
 **The cat gains heat only in sunlight, and so never under a cloud.**
-- Proved: she starts cold, and nothing that can be done to a show raises her heat unless the sun is
-  shining on her. Napping there warms her until she's fully hot, and shade cools her until she's cold.
-  The sun shines on one patch of 270 by 200, never on the middle of a hoop's ring, and not after sunset.
-  It shines nowhere in the minutes that the day's clouds cover it, and all over the patch otherwise.
+- Proved: she starts cold, and nothing that can be done to a show, a tickle included, raises her heat
+  unless the sun is shining on her. Napping there warms her until she's fully hot, and shade cools her
+  until she's cold. The sun shines on one patch of 270 by 200, never on the middle of a hoop's ring, and
+  not after sunset. It shines nowhere in the minutes that the day's clouds cover it, and all over the
+  patch otherwise.
 - Only tested: that she naps once she stops, and that the patch is drawn where the sun shines. Its
   drawn edges are checked at one time of day, and its place at three. So is how a cloud is painted.
+
+**A tickle never moves her, wakes her or cools her, and never takes her past 100%. Two purrs are always
+at least 10 clock minutes apart.**
+- Proved: those rules, and that a day begins with no wait. Until the show ends, a tickle makes a napping
+  cat purr just when she's in the sun, under 100% and past the wait. That adds 15 points, up to 100%.
+  Otherwise she flicks an ear, and her heat and the wait are as they were. Once the show has ended, or
+  when she isn't napping, it changes nothing. It never adds a nap or touches a mote.
+- Only tested: which keys and presses are tickles, that none counts in the interval or behind the
+  playbill, and that no bill follows. So are the wriggle, the flick and the "Prrr!", and that a purr's
+  tones are started just when the band isn't silenced.
 
 **The updraft always matches that heat.**
 - Proved: the column's height and its upward speed are fixed shares of her heat, rounded down, whatever
@@ -104,7 +115,8 @@ look for each thing on the canvas. Lengths below are the kitchen's, in which the
   draws as many specks as there are loose motes, and as many beads as there are seated ones.
 - Only tested: that the specks and beads show in their places, on a rim and in all seven chandeliers,
   and that those wheel. The cat, the chairs, the mice and the acrobats hide the few that are behind
-  them, but the chairs hide none that's swept to the wall. Swept dust is padded out with painted fluff.
+  them. Swept dust is painted as heaps, which cover the specks beneath them.
+  The place of each mote at the wall shows as dust, even where a leg of the high chair is in front.
 
 **Until the show ends, a hoop with room seats every mote that rises through it.** So a stray that she
 throws through a hoop from the sun's edge keeps its seat.
@@ -125,8 +137,9 @@ throws through a hoop from the sun's edge keeps its seat.
 - Only tested: that the cat does just as she would without them, that their dust can be fetched, and
   that they're painted at their brooms and leave after a win. Nothing checks their vaults and bows.
 
-**Opening Day is the game from before the season, mote for mote.** This is only tested, by one day's
-orders, against figures taken from that game.
+**A day without a tickle goes just as it did before there was tickling, and Opening Day as it did before
+the season, mote for mote.** This is only tested, by one set of orders on each of the four days, against
+figures taken from those games.
 
 **Every hoop can be filled before sunset.** This means that each day can be won from its start, without
 running, by 5:45 pm. A dawdler may run out of sun.
@@ -184,8 +197,8 @@ All the code is in site/src.
 - game.stet holds the state and keeps time. The files beside it are the views, the input and the band.
 
 Each `spec fn` in rules/ states a rule with figures of its own, for the claims to hold the code to. So
-a change to the column's size, a hoop's or a day's troubles has to be made in both. proofs/ is written
-by `stet prove`.
+a change to the column's size, a hoop's, a day's troubles or a purr has to be made in both. proofs/ is
+written by `stet prove`.
 
 The page uses Stet's look, dialog, tooltips, shortcuts, list keys and icons. It leaves out the
 shortcuts' help sheet, since most of the help is about the pointer and held keys, which that sheet can't
