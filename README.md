@@ -75,48 +75,46 @@ It's written in Stet, whose pages are experimental, and it has been tried only i
 
 ## The rules that it keeps
 
-The proofs are about the simulation, a tick at a time, and about which things a frame draws. None
-says what reaches the screen. For that, page tests play a day in step with a show of their own, and
-look for each thing on the canvas. Lengths below are the kitchen's, in which the cat is 130 long.
+The proofs cover the simulation, and which things a frame draws. What reaches the screen is only
+tested, as are the controls, the posters and the figures that the page shows. No test checks the layout on
+a touch screen, where the interval's help is too tall for a phone (see REVIEWS.md).
+
+Lengths below are the kitchen's, in which the cat is 130 long.
 
 **The cat gains heat only in sunlight, and so never under a cloud.**
-- Proved: she starts cold, and nothing that can be done to a show, a tickle included, raises her heat
-  unless the sun is shining on her. Napping there warms her until she's fully hot, and shade cools her
-  until she's cold. The sun shines on one patch of 270 by 200, never on the middle of a hoop's ring, and
-  not after sunset. It shines nowhere in the minutes that the day's clouds cover it, and all over the
-  patch otherwise.
-- Only tested: that she naps once she stops, and that the patch is drawn where the sun shines. Its
-  drawn edges are checked at one time of day, and its place at three. So is how a cloud is painted.
+- Proved: she starts cold, and nothing warms her, not even a tickle, unless the sun is on her. A nap in
+  the sun warms her until she's fully hot, and shade cools her until she's cold. The sun lights one
+  patch of 270 by 200, except under a cloud or after sunset. It never lights the middle of a ring.
+- Only tested: how fast she warms and cools, that she naps once she stops, and how a cloud is painted.
+  The painted patch is checked for its edges at one time of day, and for its place at three.
 
 **A tickle never moves her, wakes her or cools her, and never takes her past 100%. Two purrs are always
 at least 10 clock minutes apart.**
-- Proved: those rules, and that a day begins with no wait. Until the show ends, a tickle makes a napping
-  cat purr just when she's in the sun, under 100% and past the wait. That adds 15 points, up to 100%.
-  Otherwise she flicks an ear, and her heat and the wait are as they were. Once the show has ended, or
-  when she isn't napping, it changes nothing. It never adds a nap or touches a mote.
+- Proved: those rules, and that a day begins with no wait. A napping cat purrs if she's in the sun,
+  under 100% and past the wait, and gains 15 points, up to 100%. If not, she only flicks an ear. A
+  tickle does nothing if she's awake or the show has ended. It never adds a nap or touches a mote.
 - Only tested: which keys and presses are tickles, that none counts in the interval or behind the
-  playbill, and that no bill follows. So are the wriggle, the flick and the "Prrr!", and that a purr's
-  tones are started just when the band isn't silenced.
+  playbill, and that no bill follows. The wriggle, the flick and the "Prrr!" are only tested too, and
+  so is that a purr sounds unless the band is silenced.
 
 **The updraft always matches that heat.**
-- Proved: the column's height and its upward speed are fixed shares of her heat, rounded down, whatever
-  she's doing, and air rises nowhere else. An airborne mote in the column closes on that speed, less its
-  own weight. Elsewhere it's sinking or slowing down, as it is when she has under 3% of her heat, which
-  couldn't hold one up. A cold cat's paws send none above 160, and every hoop hangs higher. The wisps
-  that show the column are given its foot and its top as their ends.
+- Proved: the height and speed of her column of air are in proportion to her heat, whatever she's
+  doing, and air rises nowhere else. A mote in the column's air tends toward that speed, less a little
+  for its weight. Outside the column, or when she has under 3%, a mote in the air sinks or slows its
+  climb. A cold cat can't kick one as high as any hoop. The wisps are told to run from the column's
+  foot to its top.
 - Only tested: how motes leave the floor, that they ride to about the column's top, and all that they
-  do sideways, such as trailing a stroll and scattering from a run. So is where the painted wisps stop,
+  do sideways, such as trailing a stroll and scattering from a run. The painted wisps' height is checked
   at three heats.
 
 **No mote is ever lost.**
 - Proved: the loose motes and those in hoops always come to a thousand, and a loose one is always inside
-  the kitchen. A mote stays loose unless it rises through a hoop, from below and inside the rim, and a
-  hoop gains nobody unless a mote does that. No hoop loses a performer or takes too many. Each frame
-  draws as many specks as there are loose motes, and as many beads as there are seated ones.
-- Only tested: that the specks and beads show in their places, on a rim and in all seven chandeliers,
-  and that those wheel. The cat, the chairs, the mice and the acrobats hide the few that are behind
-  them. Swept dust is painted as heaps, which cover the specks beneath them.
-  The place of each mote at the wall shows as dust, even where a leg of the high chair is in front.
+  the kitchen. The only way into a hoop is to rise through it, inside the rim. No hoop loses a performer
+  or takes too many. Each frame draws as many specks as there are loose motes, and as many beads as
+  there are seated ones.
+- Only tested: that the specks and beads show in their places, and that the chandeliers wheel. The cat,
+  the chairs, the mice and the acrobats hide the few that are behind them. Swept dust shows as heaps
+  instead of specks, and the high chair hides none of it.
 
 **Until the show ends, a hoop with room seats every mote that rises through it.** So a stray that she
 throws through a hoop from the sun's edge keeps its seat.
@@ -147,22 +145,27 @@ running, by 5:45 pm. A dawdler may run out of sun.
   numbers, pressed on whole seconds, both in the rules and on the page. On Opening Day a scripted
   understudy wins in under half the time, and the day begins alike at three frame rates. Other tests win
   it after a minute of random mischief, and fill any one of its hoops in its last ninety seconds.
-- Proved: there are motes enough for every seat, a fully warm cat's column rises past every hoop, and
-  a ticket's figure is 15 over the least whole percentage that does. The day is a triumph just when
-  all seven are full, and otherwise ends at sunset. A result stands once it's reached, and so does
-  every word of its review.
+- Proved: there are motes enough for every seat, and a fully warm cat's column rises past every hoop.
+  A ticket's figure is 15 points over the least warmth that reaches its hoop. The day is won when all
+  seven are full, and otherwise ends at sunset. After that, neither the result nor its review changes.
 
 **The ringmaster never says "Up they go" of a nap that began below the ticket's figure, unless that
 hoop has just seated someone.**
-- Proved: that rule, where "just" is within the last second, and her present warmth counts while she's
-  still settling. Where it lets him cheer, he never says "Too cool" while her warmth, in whole points,
-  still reaches the hoop. A ticket is lit just when she has its figure or he's cheering its hoop. A
-  bill under an unfilled hoop is a too-cool one just when she's below the figure.
-- Only tested: that he does cheer a good nap, his other remarks, and that the bill is chosen as the nap
-  begins. So is that lying down with just the figure seats somebody, once for each hoop.
+- Proved: that rule, where "just" means in the last second. While she's still settling, he goes by the
+  warmth that she has then.
+- Only tested: that he does cheer a good nap, and his other remarks.
 
-It's also proved that she counts as under a hoop just when her middle is on its ring, and that a bill is
-a cloudy one just when she's off the rings and under a cloud.
+**He doesn't call a good nap "Too cool" while her column still reaches the hoop.**
+- Proved: that rule, going by the game's own judgment of what she can reach.
+- Only tested: that the game doesn't judge a hoop out of reach too soon as she cools.
+
+**The tickets and the bills match her warmth and her place.**
+- Proved: a ticket is lit when she has its figure or its hoop is being cheered, and at no other time.
+  She's under a hoop when her middle is on its ring. Under an unfilled one, a nap gets a too-cool bill
+  if she's below the figure, and not otherwise. Cloudy bills go to naps off the rings under a cloud, and
+  to no others.
+- Only tested: that the bill is chosen as the nap begins, and that lying down with exactly the figure
+  seats somebody, which is tried once for each hoop.
 
 **The forecast names the next change.**
 - Proved: the change that it picks is still to come, and none comes sooner. It picks none only if none
@@ -170,8 +173,8 @@ a cloudy one just when she's off the rings and under a cloud.
 - Only tested: its wording, and that it goes when the show ends.
 
 **A win opens the next day, and only an earlier win of the same day replaces a record.**
-- Proved: those rules, of the records as they're held in memory, and that the first day not yet won, or
-  else the Gala, is the one to offer and is open.
+- Proved: those rules, for the records in memory. The day to offer is the first not yet won, or else
+  the Gala, and it's always open.
 - Only tested: that the page notes a win as it happens, saves it, reads an old record, plays no closed
   day, and carries on when it can't save.
 
@@ -181,10 +184,9 @@ a cloudy one just when she's off the rings and under a cloud.
 **The curtain call shows all seven hoops at once.** A picture that's too wide shrinks to fit, until the
 next day. This is only tested, won and lost, in six shapes of window.
 
-The controls, the figures that the page shows and the posters are only tested. So is that
-the picture comes back after the browser wipes it. The sound's switch is tested, but nothing checks how
-the band sounds. The proofs about flight rely on each mote's traits being from 0 to 1, which is checked
-as it's made.
+It's only tested that the picture comes back after the browser wipes it. The sound's switch is tested,
+but nothing checks how the band sounds. The proofs about flight rely on each mote's traits being from
+0 to 1, which is checked as it's made.
 
 ## Where things are
 
