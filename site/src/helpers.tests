@@ -1,4 +1,4 @@
-import test_tabs { BoundingBox, BrowserTab, TestColor, css, open_tab, wait }
+import test_tabs { BoundingBox, BrowserTab, TestColor, css, open_blank_tab, wait }
 import ./picture/lens { Pixel }
 import ./rules/cat { full_heat }
 import ./rules/hoops { Hoop }
@@ -42,19 +42,26 @@ pub fn is_inside(inner: BoundingBox, outer: BoundingBox) -> Bool {
     and outer.y <= inner.y <= outer.y + outer.height - inner.height
 }
 
+// Gives the window this size, and returns its box.
+pub fn resize(tab: BrowserTab, width: Int, height: Int) -> BoundingBox {
+  tab.resize(width, height)
+  BoundingBox { x: 0.0, y: 0.0, width: F64(width), height: F64(height) }
+}
+
 // What a screen reader says of the picture.
 pub fn scene(tab: BrowserTab) -> Text { tab.name_of(css("canvas")) }
 
 // The playbill, in a browser that has won each day before this one at 6:00 pm.
-pub fn open_playbill(day: Day = :opening_day) -> BrowserTab {
-  tab = open_tab("/")
+pub fn open_playbill(day: Day = :opening_day, is_touch: Bool = false) -> BrowserTab {
+  tab = open_blank_tab()
+  if is_touch { tab.add_touch_screen() }
   if day != :opening_day {
     names = ["earliest_triumph", "passing_clouds", "spring_cleaning"]
     wins = names[..Int(day)].map(name => "\"{name}\":12960")
     tab.store(:local, "scrapbook", "\{{wins.join(",")}}")
-    tab.reload()
   }
 
+  tab.visit("/")
   tab
 }
 
@@ -68,8 +75,8 @@ pub fn open_days(tab: BrowserTab) -> List<Day> {
   Day.all.filter(day => not tab.is_disabled(css("#day-{day.name}")))
 }
 
-pub fn open_show(day: Day = :opening_day, frame_rate: Int = 4) -> BrowserTab {
-  tab = open_playbill(day)
+pub fn open_show(day: Day = :opening_day, frame_rate: Int = 4, is_touch: Bool = false) -> BrowserTab {
+  tab = open_playbill(day, is_touch)
   tab.set_frame_rate(frame_rate)
   tab.click("Raise the curtain")
   tab

@@ -1,0 +1,56 @@
+// How the interval's poster fits the window.
+import test_tabs { BoundingBox, BrowserTab, css }
+import ./helpers { is_inside, open_show, resize }
+import ./rules/season { Day }
+
+with test_tabs
+
+fn open_interval(day: Day, is_touch: Bool) -> BrowserTab {
+  tab = open_show(day, is_touch: is_touch)
+  tab.set_reduced_motion(true)
+  tab.click("Interval and help")
+  tab
+}
+
+// The heading, the day's name and three finger-sized buttons are in sight, and so is the box that
+// holds the directions.
+fn expect_frame_in_sight(tab: BrowserTab, window: BoundingBox) {
+  poster = tab.bounding_box(css("dialog"))
+  expect is_inside(poster, window)
+  for part in tab.bounding_boxes(css("dialog :is(svg, p, dl, button)")) {
+    expect is_inside(part, poster)
+  }
+
+  buttons = tab.bounding_boxes(css("dialog button"))
+  expect buttons.size == 3 and buttons.all(button => min(button.width, button.height) >= 44.0)
+}
+
+fn expect_no_scrolling(tab: BrowserTab) {
+  list = tab.bounding_box(css("dl"))
+  for line in tab.bounding_boxes(css("dt, dd")) { expect is_inside(line, list) }
+}
+
+fn expect_last_direction_in_reach(tab: BrowserTab) {
+  tab.scroll_by(css("dl"), 0.0, 2000.0)
+  expect is_inside(tab.bounding_box(css("dd:last-child")), tab.bounding_box(css("dl")))
+}
+
+test "on a phone, either way up, each day's whole poster shows without scrolling" {
+  set_time_limit(4m)
+  tab = open_interval(each(Day.all), each(true, false))
+  for (width, height) in [(390, 800), (844, 390)] {
+    expect_frame_in_sight(tab, resize(tab, width, height))
+    expect_no_scrolling(tab)
+  }
+}
+
+test "on a small phone, the Gala's heading and buttons stay in sight as its directions scroll" {
+  set_time_limit(4m)
+  tab = open_interval(:grand_gala, true)
+  for (width, height) in [(360, 640), (568, 320)] {
+    window = resize(tab, width, height)
+    expect_frame_in_sight(tab, window)
+    expect_last_direction_in_reach(tab)
+    expect_frame_in_sight(tab, window)
+  }
+}
