@@ -42,6 +42,16 @@ pub fn is_inside(inner: BoundingBox, outer: BoundingBox) -> Bool {
     and outer.y <= inner.y <= outer.y + outer.height - inner.height
 }
 
+// Windows of every shape, from the smallest that the game supports, either way up. Most of these
+// lengths are where the layout changes, since that's where it's tightest.
+pub fn supported_windows() -> List<(Int, Int)> {
+  widths = [320, 390, 500, 568, 659, 660, 820, 844, 1200, 1920]
+  heights = [320, 390, 499, 500, 568, 640, 720, 800, 1200]
+  widths
+    .flat_map(width => heights.map(height => (width, height)))
+    .filter(((width, height)) => max(width, height) >= 568)
+}
+
 // Gives the window this size, and returns its box.
 pub fn resize(tab: BrowserTab, width: Int, height: Int) -> BoundingBox {
   tab.resize(width, height)
@@ -75,7 +85,11 @@ pub fn open_days(tab: BrowserTab) -> List<Day> {
   Day.all.filter(day => not tab.is_disabled(css("#day-{day.name}")))
 }
 
-pub fn open_show(day: Day = :opening_day, frame_rate: Int = 4, is_touch: Bool = false) -> BrowserTab {
+pub fn open_show(
+  day: Day = :opening_day,
+  frame_rate: Int = 4,
+  is_touch: Bool = false,
+) -> BrowserTab {
   tab = open_playbill(day, is_touch)
   tab.set_frame_rate(frame_rate)
   tab.click("Raise the curtain")
@@ -94,8 +108,8 @@ pub fn open_basking() -> BrowserTab {
 pub data Twins { tab: BrowserTab, show: Show, scale: F64 = 1.0 }
 
 // A small window and few frames make a day quicker to play.
-pub fn Twins.new(day: Day = :opening_day) -> Twins {
-  tab = open_show(day, frame_rate: 2)
+pub fn Twins.new(day: Day = :opening_day, is_touch: Bool = false) -> Twins {
+  tab = open_show(day, frame_rate: 2, is_touch: is_touch)
   tab.resize(700, 400)
   Twins { tab, show: Show(day) }
 }

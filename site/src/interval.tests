@@ -1,6 +1,6 @@
 // How the interval's poster fits the window.
 import test_tabs { BoundingBox, BrowserTab, css }
-import ./helpers { is_inside, open_show, resize }
+import ./helpers { is_inside, open_show, resize, supported_windows }
 import ./rules/season { Day }
 
 with test_tabs
@@ -52,5 +52,19 @@ test "on a small phone, the Gala's heading and buttons stay in sight as its dire
     expect_frame_in_sight(tab, window)
     expect_last_direction_in_reach(tab)
     expect_frame_in_sight(tab, window)
+  }
+}
+
+// The Gala has the most directions.
+test "in any window the heading and buttons are in sight, and only a small one has to scroll" {
+  set_time_limit(4m)
+  tab = open_interval(:grand_gala, each(true, false))
+  for (width, height) in supported_windows() {
+    expect_frame_in_sight(tab, resize(tab, width, height))
+    if (width >= 390 and height >= 800) or (width >= 844 and height >= 390) {
+      expect_no_scrolling(tab)
+    } else {
+      expect_last_direction_in_reach(tab)
+    }
   }
 }

@@ -1,5 +1,9 @@
 import test_tabs { BoundingBox, BrowserTab, becomes_true, css, open_tab, role, wait }
-import ./helpers { Twins, chosen_day, is_inside, open_basking, open_playbill, open_show, scene }
+import ./helpers {
+  Twins, chosen_day, is_inside, open_basking, open_playbill, open_show, resize, scene,
+  supported_windows,
+}
+import ./rules/hoops { Hoop }
 import ./rules/show { Show }
 
 with test_tabs
@@ -173,15 +177,39 @@ test "the day can be started again from the interval" {
   expect tab.is_visible("★ Madame Marmalade in Nap No. 1 ★")
 }
 
+// Nothing of a poster is off the screen, or outside its border.
+fn expect_poster_to_fit(tab: BrowserTab, windows: [(Int, Int)]) {
+  for (width, height) in windows {
+    window = resize(tab, width, height)
+    poster = tab.bounding_box(css(".poster"))
+    expect is_inside(poster, window)
+    for part in tab.bounding_boxes(css(".poster :is(svg, p, button)")) {
+      expect is_inside(part, poster)
+    }
+  }
+}
+
 test "the playbill fits the window" {
   set_time_limit(4m)
-  tab = open_tab("/")
-  for (width, height) in [(360, 640), (667, 375), (768, 1024), (1024, 768), (1920, 900)] {
-    tab.resize(width, height)
-    box = tab.bounding_box(css(".playbill"))
-    expect box.x >= 0.0 and box.x + box.width <= F64(width)
-    expect box.y >= 0.0 and box.y + box.height <= F64(height)
-  }
+  windows = [(360, 640), (667, 375), (768, 1024), (1024, 768), (1920, 900)]
+  expect_poster_to_fit(open_tab("/"), windows)
+}
+
+test "the playbill fits any touch screen" {
+  set_time_limit(4m)
+  expect_poster_to_fit(open_playbill(is_touch: true), supported_windows())
+}
+
+// A win that can't be saved has the most lines and buttons.
+test "the curtain call fits any touch screen" {
+  set_time_limit(8m)
+  var twins = Twins(is_touch: true)
+  twins.tab.set_storage_full(true)
+  for hoop in Hoop.all { twins.fill(hoop) }
+
+  wait(4s)
+  expect twins.tab.count(css(".curtain-call :is(p, button)")) == 8
+  expect_poster_to_fit(twins.tab, supported_windows())
 }
 
 test "the interval's poster shows whole, on a phone too" {
