@@ -76,8 +76,7 @@ It's written in Stet, whose pages are experimental, and it has been tried only i
 ## The rules that it keeps
 
 The proofs cover the simulation, and which things a frame draws. What reaches the screen is only
-tested, as are the controls, the posters and the figures that the page shows. No test checks the layout on
-a touch screen, where the interval's help is too tall for a phone (see REVIEWS.md).
+tested, as are the controls, the posters and the figures that the page shows.
 
 Lengths below are the kitchen's, in which the cat is 130 long.
 
@@ -180,6 +179,11 @@ hoop has just seated someone.**
 
 **A bill never covers a cat who naps on a ring, or that hoop.** This is only tested, at 1280 by 800,
 844 by 390 and 390 by 800, with every bill but the one-word encore.
+
+**The interval's poster shows whole from 390 by 800 or 844 by 390 up.** In a smaller window its
+directions may scroll, but its heading and its three finger-sized buttons stay in sight. This is only
+tested, by touch and by mouse, on every day at those two sizes and on the Gala in some 75 windows. The
+playbill and a curtain call are tested to fit those windows too, by touch.
 
 **The curtain call shows all seven hoops at once.** A picture that's too wide shrinks to fit, until the
 next day. This is only tested, won and lost, in six shapes of window.

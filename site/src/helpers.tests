@@ -46,7 +46,7 @@ pub fn is_inside(inner: BoundingBox, outer: BoundingBox) -> Bool {
 // lengths are where the layout changes, since that's where it's tightest.
 pub fn supported_windows() -> List<(Int, Int)> {
   widths = [320, 390, 500, 568, 659, 660, 820, 844, 1200, 1920]
-  heights = [320, 390, 499, 500, 568, 640, 720, 800, 1200]
+  heights = [320, 390, 499, 500, 568, 600, 640, 800, 1200]
   widths
     .flat_map(width => heights.map(height => (width, height)))
     .filter(((width, height)) => max(width, height) >= 568)

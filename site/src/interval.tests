@@ -1,4 +1,4 @@
-// How the interval's poster fits the window.
+// How the interval's poster fits the window. test/directions.py scrolls to its last direction.
 import test_tabs { BoundingBox, BrowserTab, css }
 import ./helpers { is_inside, open_show, resize, supported_windows }
 import ./rules/season { Day }
@@ -30,11 +30,6 @@ fn expect_no_scrolling(tab: BrowserTab) {
   for line in tab.bounding_boxes(css("dt, dd")) { expect is_inside(line, list) }
 }
 
-fn expect_last_direction_in_reach(tab: BrowserTab) {
-  tab.scroll_by(css("dl"), 0.0, 2000.0)
-  expect is_inside(tab.bounding_box(css("dd:last-child")), tab.bounding_box(css("dl")))
-}
-
 test "on a phone, either way up, each day's whole poster shows without scrolling" {
   set_time_limit(4m)
   tab = open_interval(each(Day.all), each(true, false))
@@ -50,7 +45,7 @@ test "on a small phone, the Gala's heading and buttons stay in sight as its dire
   for (width, height) in [(360, 640), (568, 320)] {
     window = resize(tab, width, height)
     expect_frame_in_sight(tab, window)
-    expect_last_direction_in_reach(tab)
+    tab.scroll_by(css("dl"), 0.0, 2000.0)
     expect_frame_in_sight(tab, window)
   }
 }
@@ -63,8 +58,6 @@ test "in any window the heading and buttons are in sight, and only a small one h
     expect_frame_in_sight(tab, resize(tab, width, height))
     if (width >= 390 and height >= 800) or (width >= 844 and height >= 390) {
       expect_no_scrolling(tab)
-    } else {
-      expect_last_direction_in_reach(tab)
     }
   }
 }
