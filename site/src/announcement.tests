@@ -1,5 +1,7 @@
 import test_tabs { BoundingBox, BrowserTab, css, wait }
-import ./helpers { Twins, box_around, click_at, is_inside, open_basking, open_show, scene }
+import ./helpers {
+  Twins, box_around, click_at, is_inside, open_basking, open_show, scene, small_phones,
+}
 import ./rules/cat { full_heat }
 import ./rules/hoops { Hoop }
 import ./rules/room { Spot }
@@ -65,12 +67,16 @@ test "the Colander's bill doesn't cover the cat" {
 
 const windows = [(844, 390), (1280, 800), (390, 800)]
 
-fn expect_clear_bill(tab: BrowserTab, hoop: Hoop) {
+fn expect_clear_of(tab: BrowserTab, hoop: Hoop) {
   for forward in [-52.0, 0.0, 52.0] {
     expect not is_covered(tab, cat_box(tab, hoop.mark().plus(Spot { x: 0.0, z: forward })))
   }
 
   expect not is_covered(tab, box_around(tab, hoop.center(), 52.0, 20.0, 20.0))
+}
+
+fn expect_clear_bill(tab: BrowserTab, hoop: Hoop) {
+  expect_clear_of(tab, hoop)
 
   // It mustn't get out of the way by shrinking, or by leaving the stage.
   stage = tab.bounding_box(css(".proscenium"))
@@ -126,5 +132,27 @@ test "both too-cool bills are clear of every hoop, and of a cat on its ring" {
   for nap in 0..14 {
     expect inspect_nap(edit twins, Hoop.all[nap % 7])
       == ["The Tepid Terror", "A Cold Open"][nap % 2]
+  }
+}
+
+test "on a small phone's side, each hoop's bill keeps its headline, clear of the cat and the hoop" {
+  set_time_limit(6m)
+  var twins = Twins(is_touch: true)
+  twins.tab.set_reduced_motion(true)
+  for hoop in Hoop.all {
+    twins.stroll_to_sun()
+    while twins.show.cat.heat < full_heat { twins.pass(1) }
+
+    twins.stroll_to(hoop)
+    while twins.show.cat.posture() != :napping { twins.pass(1) }
+
+    for (width, height) in small_phones {
+      twins.tab.resize(width, height)
+      expect_clear_of(twins.tab, hoop)
+      stage = twins.tab.bounding_box(css(".proscenium"))
+      for word in twins.tab.bounding_boxes(css(".announcement svg")) {
+        expect is_inside(word, stage) and word.height > 0.165 * stage.height
+      }
+    }
   }
 }

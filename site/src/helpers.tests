@@ -42,6 +42,8 @@ pub fn is_inside(inner: BoundingBox, outer: BoundingBox) -> Bool {
     and outer.y <= inner.y <= outer.y + outer.height - inner.height
 }
 
+pub const small_phones = [(568, 320), (640, 360), (667, 331), (750, 342)]
+
 // Windows of every shape, from the smallest that the game supports, either way up. Most of these
 // lengths are where the layout changes, since that's where it's tightest.
 pub fn supported_windows() -> List<(Int, Int)> {

@@ -1,5 +1,6 @@
 import test_tabs { BrowserTab, css, role, wait }
-import ./helpers { color_at, open_basking, open_show, scene }
+import ./helpers { color_at, is_inside, open_basking, open_show, resize, scene, small_phones }
+import ./rules/season { Day }
 
 with test_tabs
 
@@ -73,6 +74,34 @@ test "the programme fits small screens" {
   for (width, height) in [(360, 740), (667, 375), (844, 390), (1024, 768), (1200, 700)] {
     tab.resize(width, height)
     expect not tab.overflows_horizontally(css("html, footer, .ticket"))
+  }
+}
+
+// The picture has half the height, and each line of the programme is whole, large enough to read,
+// and clear of the others.
+fn expect_room_for_both(tab: BrowserTab, width: Int, height: Int) {
+  window = resize(tab, width, height)
+  picture = tab.bounding_box(css("canvas"))
+  expect picture.height >= window.height / 2.0
+
+  parts = tab.bounding_boxes(css("footer :is(p, button)"))
+  for place, part in parts {
+    expect is_inside(part, window) and part.y >= picture.y + picture.height
+    expect not parts[..place].any(other => other.overlaps(part))
+  }
+
+  expect tab.bounding_boxes(css("footer :is(p, b, small)")).all(line => line.height >= 12.0)
+  expect not tab.overflows_horizontally(css("html, footer, footer p, .ticket"))
+}
+
+test "on a small phone's side, the picture has half the height and all eight tickets show" {
+  set_time_limit(4m)
+  tab = open_show(each(Day.opening_day, Day.grand_gala), is_touch: true)
+  wait(10s)
+  for (width, height) in small_phones {
+    expect_room_for_both(tab, width, height)
+    tickets = tab.bounding_boxes(css(".ticket"))
+    expect tickets.size == 8 and tickets.all(ticket => min(ticket.width, ticket.height) >= 44.0)
   }
 }
 
