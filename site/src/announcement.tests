@@ -1,6 +1,7 @@
 import test_tabs { BoundingBox, BrowserTab, css, wait }
 import ./helpers {
   Twins, box_around, click_at, is_inside, open_basking, open_show, scene, small_phones,
+  supported_windows,
 }
 import ./rules/cat { full_heat }
 import ./rules/hoops { Hoop }
@@ -67,12 +68,14 @@ test "the Colander's bill doesn't cover the cat" {
 
 const windows = [(844, 390), (1280, 800), (390, 800)]
 
-fn expect_clear_of(tab: BrowserTab, hoop: Hoop) {
-  for forward in [-52.0, 0.0, 52.0] {
-    expect not is_covered(tab, cat_box(tab, hoop.mark().plus(Spot { x: 0.0, z: forward })))
-  }
+// The hoop, and a cat at the back, the middle and the front of its ring.
+fn cat_and_hoop(tab: BrowserTab, hoop: Hoop) -> List<BoundingBox> {
+  [-52.0, 0.0, 52.0].map(z => cat_box(tab, hoop.mark().plus(Spot { x: 0.0, z })))
+    + [box_around(tab, hoop.center(), 52.0, 20.0, 20.0)]
+}
 
-  expect not is_covered(tab, box_around(tab, hoop.center(), 52.0, 20.0, 20.0))
+fn expect_clear_of(tab: BrowserTab, hoop: Hoop) {
+  for box in cat_and_hoop(tab, hoop) { expect not is_covered(tab, box) }
 }
 
 fn expect_clear_bill(tab: BrowserTab, hoop: Hoop) {
@@ -153,6 +156,42 @@ test "on a small phone's side, each hoop's bill keeps its headline, clear of the
       for word in twins.tab.bounding_boxes(css(".announcement svg")) {
         expect is_inside(word, stage) and word.height > 0.165 * stage.height
       }
+    }
+  }
+}
+
+// Not even the shade behind a bill may reach them. The cold naps' bills have the longest ribbons.
+test "in any window, the whole of a bill is clear of the cat and her hoop" {
+  set_time_limit(8m)
+  (hoop, headline) = each(
+    (Hoop.high_chair, "The Tepid Terror"),
+    (Hoop.kettle, "A Cold Open"),
+    (Hoop.chair, "The Bentwood Bound"),
+    (Hoop.skillet, "The Flying Skillet"),
+    (Hoop.kettle, "Encore!"),
+  )
+  var twins = Twins(is_touch: true)
+  tab = copy twins.tab
+  tab.set_reduced_motion(true)
+  if headline is not ("The Tepid Terror" | "A Cold Open") { twins.pass(10) }
+  if headline == "A Cold Open" { twins.pass(3) }
+  if headline == "Encore!" {
+    twins.fill(hoop)
+    twins.stroll_to_sun()
+    twins.pass(1)
+  }
+
+  twins.stroll_to(hoop)
+  while twins.show.cat.posture() != :napping { twins.pass(1) }
+
+  expect tab.texts(css(".announcement h2")) == [headline]
+  for (width, height) in supported_windows() {
+    tab.resize(width, height)
+    bill = tab.bounding_box(css(".announcement"))
+    expect is_inside(bill, tab.bounding_box(css(".proscenium")))
+    expect not cat_and_hoop(tab, hoop).any(box => box.overlaps(bill))
+    for part in tab.bounding_boxes(css(".announcement :is(svg, .ribbon)")) {
+      expect is_inside(part, bill)
     }
   }
 }

@@ -1,5 +1,7 @@
 import test_tabs { BrowserTab, css, role, wait }
-import ./helpers { color_at, is_inside, open_basking, open_show, resize, scene, small_phones }
+import ./helpers {
+  color_at, is_inside, open_basking, open_show, resize, scene, small_phones, supported_windows,
+}
 import ./rules/season { Day }
 
 with test_tabs
@@ -102,6 +104,20 @@ test "on a small phone's side, the picture has half the height and all eight tic
     expect_room_for_both(tab, width, height)
     tickets = tab.bounding_boxes(css(".ticket"))
     expect tickets.size == 8 and tickets.all(ticket => min(ticket.width, ticket.height) >= 44.0)
+  }
+}
+
+test "in any window on its side, the picture has half the height and the programme is whole" {
+  set_time_limit(4m)
+  tab = open_show(:grand_gala, frame_rate: 2, is_touch: each(true, false))
+  tab.press("1")
+  wait(13s)
+
+  // These are among the longest of their kinds.
+  expect tab.texts(css(".remark, .forecast"))
+    == ["Too cool to reach the Chair-Back. Go and bask.", "Cloud at 10:00 am"]
+  for (width, height) in supported_windows() {
+    if width > height { expect_room_for_both(tab, width, height) }
   }
 }
 
