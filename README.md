@@ -177,12 +177,16 @@ hoop has just seated someone.**
 - Only tested: that the page notes a win as it happens, saves it, reads an old record, plays no closed
   day, and carries on when it can't save.
 
-**A bill never covers a cat who naps on a ring, or that hoop.** This is only tested, at 1280 by 800,
-844 by 390 and 390 by 800, with every bill but the one-word encore.
+**A bill never covers a cat who naps on a ring, or that hoop.** Where room is short, it drops its
+ribbons and keeps its headline. This is only tested: each hoop's own bill in seven windows, the too-cool
+ones in three, and five bills, among them the longest and the encore, in some 80 of every shape.
+
+**In a window on its side, the picture has at least half the height during the show,** and the whole
+programme is on the screen. This is only tested, by touch and by mouse, in some 50 windows.
 
 **The interval's poster shows whole from 390 by 800 or 844 by 390 up.** In a smaller window its
 directions may scroll, but its heading and its three finger-sized buttons stay in sight. This is only
-tested, by touch and by mouse, on every day at those two sizes and on the Gala in some 75 windows. The
+tested, by touch and by mouse, on every day at those two sizes and on the Gala in some 80 windows. The
 playbill and a curtain call are tested to fit those windows too, by touch.
 
 **The curtain call shows all seven hoops at once.** A picture that's too wide shrinks to fit, until the

@@ -1,3 +1,4 @@
+/* The front hoops hang just below 55% of the picture's height. */
 .announcement {
   --away: -100%;
   position: absolute;
@@ -5,6 +6,7 @@
   display: grid;
   justify-items: center;
   gap: 2.4cqh;
+  max-height: 55cqh;
   padding: 5cqh 2cqw 9cqh;
   background: linear-gradient(rgb(34 6 10 / 0.75) 65%, transparent);
   text-align: center;
@@ -54,8 +56,15 @@ h2 {
   .footlights .puff { justify-self: start }
 }
 
+/* On an upright stage it may take two lines, which have to fit between the ribbons. */
 @container (aspect-ratio < 1) {
-  h2 { font-size: min(17cqh, 26cqw) }
+  h2 { font-size: min(17cqh, 26cqw, 21cqh - 1.4rem) }
+}
+
+/* Where room is short, the headline goes on alone. */
+@container (height < 260px) or (width < 340px) or ((width < 660px) and (aspect-ratio > 3 / 2)) {
+  .announcement .ribbon { display: none }
+  .footlights { grid-template-columns: none }
 }
 
 @keyframes fly {

@@ -144,3 +144,17 @@ p { margin: 0 }
   .census { flex-basis: 100%; text-align: center }
   .tickets { grid-template-columns: repeat(4, minmax(0, 1fr)) }
 }
+
+/* On a small phone's side, the switches stand beside two lines, over a single row of tickets. */
+@media (568px <= width < 820px) and (height < 500px) {
+  footer { gap: 3px; padding: 3px 4px 5px }
+  .ringside { display: grid; grid-template-columns: 1fr auto auto; gap: 0 8px }
+  .remark { grid-column: span 2; line-height: 1.25 }
+  .census { line-height: 1; text-align: center }
+  .switches { grid-area: 1 / 3 / 3 }
+  .tickets { grid-template-columns: repeat(8, 1fr); gap: 2px }
+  .ticket { padding-left: 3px }
+
+  /* Her warmth takes two lines, so that its digits can't jog the other tickets. */
+  .sun small { width: min-content; white-space: normal }
+}
