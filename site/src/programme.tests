@@ -148,6 +148,27 @@ test "a ticket stays lit below its figure for as long as its hoop is cheered" {
   expect hoops_in_reach(tab) == ["Chair-Back"]
 }
 
+test "steered onto a ring's edge she's off her mark, and its number then fills the hoop" {
+  set_time_limit(4m)
+  tab = open_show(frame_rate: 10)
+  tab.resize(700, 400)
+  wait(6500ms)
+  for (key, time) in [("left", 1200ms), ("down", 1900ms)] {
+    tab.key_down(key)
+    wait(time)
+    tab.key_up(key)
+  }
+
+  wait(300ms)
+  expect tab.texts(css(".announcement h2, .remark, .sun small"))
+    == ["The Bentwood Bound", "Off her mark! Try the middle of the ring.", "Warmth 54%"]
+  tab.press("1")
+  wait(1s)
+  expect tab.texts(css(".remark")) == ["Up they go, through the Chair-Back hoop!"]
+  wait(5s)
+  expect tab.texts(css(".full")) == ["1 Chair-Back 80/80 ★ full"]
+}
+
 test "Opening Day has no forecast" {
   set_time_limit(4m)
   expect open_basking().texts(css(".almanac p")) == ["9:25 am · sunset 7:00 pm"]

@@ -75,14 +75,14 @@ test "a nap that's too cool to seat anyone is never cheered" {
   expect show.troupe.census().seated == 0
 }
 
-// Her warmth, the Kettle's performers, his remark and whether its ticket is lit, each time that
+// Her warmth, the hoop's performers, his remark and whether its ticket is lit, each time that
 // either of the last two changes in the next ten seconds.
-fn turning_points(edit show: Show) -> List<(Int, Int, Text, Bool)> {
+fn turning_points(edit show: Show, hoop: Hoop = :kettle) -> List<(Int, Int, Text, Bool)> {
   var points = List<(Int, Int, Text, Bool)>()
   for _ in 0..600 {
-    (said, is_lit) = (remark(show), tickets.is_lit(:kettle, show))
+    (said, is_lit) = (remark(show), tickets.is_lit(hoop, show))
     if points.last().map(point => (point.2, point.3)) != (said, is_lit) {
-      points.push((show.cat.warmth_percent(), show.troupe.act(:kettle).seated(), said, is_lit))
+      points.push((show.cat.warmth_percent(), show.troupe.act(hoop).seated(), said, is_lit))
     }
 
     show.advance()
@@ -153,4 +153,83 @@ test "under a cloud he still talks of a stroll, and of the hoop whose ring she's
     "Up they go, through the Kettle hoop!",
     "Bravo! The Kettle is full. Back to the sun!",
   ]
+}
+
+const left = Spot { x: -1.0, z: 0.0 }
+const up = Spot { x: 0.0, z: -1.0 }
+const down = Spot { x: 0.0, z: 1.0 }
+const off_her_mark = "Off her mark! Try the middle of the ring."
+
+// The day as she stops, once each arrow has been held for its ticks, beginning after this tick.
+fn steered(tick: Int, holds: [(Spot, Int)]) -> Show {
+  var show = Show()
+  while show.ticks < tick { show.advance() }
+
+  for (way, ticks) in holds {
+    for _ in 0..ticks {
+      show.send_cat(show.cat.at.plus(way.times(110.0)), :stroll)
+      show.advance()
+    }
+  }
+
+  show.halt_cat()
+  show
+}
+
+fn from_middle(show: Show, hoop: Hoop) -> Text { show.cat.at.distance_to(hoop.mark()).to_fixed(1) }
+
+fn lie_down(edit show: Show) {
+  while show.cat.posture() != :napping { show.advance() }
+}
+
+test "a warm nap at a ring's edge that seats nobody is called off her mark, and never cheered" {
+  var show = steered(390, [(left, 72), (down, 114)])
+  expect from_middle(show, :chair) == "44.8"
+  var napping = copy show
+  lie_down(edit napping)
+  expect napping.ticks == 594 and napping.cat.warmth_percent() == 54
+  expect billing.for_nap(napping).headline == "The Bentwood Bound"
+  expect turning_points(edit show, :chair) == [
+    (55, 0, off_her_mark, true),
+    (47, 0, off_her_mark, false),
+    (32, 0, "Too cool to reach the Chair-Back. Go and bask.", false),
+  ]
+
+  expect show.troupe.census().seated == 0
+}
+
+test "a step from there to the middle is cheered, and fills the hoop" {
+  var show = steered(390, [(left, 72), (down, 114)])
+  lie_down(edit show)
+  show.send_cat(Hoop.chair.mark(), :stroll)
+  lie_down(edit show)
+  expect show.cat.warmth_percent() == 51
+  expect heard(edit show, 10) == [
+    "Up they go, through the Chair-Back hoop!",
+    "Bravo! The Chair-Back is full. Back to the sun!",
+  ]
+  expect show.troupe.act(:chair).seated() == 80
+}
+
+test "just within 25 of the middle, she's cheered at once" {
+  var show = steered(450, [(left, 36), (up, 107)])
+  expect from_middle(show, :kettle) == "24.8"
+  expect turning_points(edit show).map(point => point.2)
+    == ["Up they go, through the Kettle hoop!", "Too cool to reach the Kettle. Go and bask."]
+  expect show.troupe.act(:kettle).seated() == 24
+}
+
+test "just beyond 25, she's off her mark until a mote takes its seat" {
+  var show = steered(450, [(left, 36), (up, 108)])
+  expect from_middle(show, :kettle) == "26.7"
+  while show.troupe.act(:kettle).seated() == 0 {
+    expect remark(show) == off_her_mark
+    show.advance()
+  }
+
+  expect show.ticks == 767
+  points = turning_points(edit show)
+  expect points.map(point => point.2)
+    == ["Up they go, through the Kettle hoop!", "Too cool to reach the Kettle. Go and bask."]
+  expect points[1].0 == 52 and show.troupe.act(:kettle).seated() == 19
 }
