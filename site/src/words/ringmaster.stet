@@ -7,24 +7,34 @@ import ../rules/sun
 // With fewer motes than this around her, a nap under a hoop is hardly worth taking.
 const thin_troupe = 12
 
-// Whether the claims allow him to cheer: she lay down with the ticket's figure, or the hoop has
-// seated someone within the last second.
-spec fn may_cheer(hoop: Hoop, show: Show) -> Bool {
+// What the claims mean by a good nap: she lay down with the ticket's figure.
+spec fn had_figure(hoop: Hoop, show: Show) -> Bool {
   heat = if show.cat.posture() == :napping { show.cat.heat_at_nap } else { show.cat.heat }
   heat >= 12 * hoops.figure(hoop)
-    or any arrival in show.troupe.act(hoop).arrivals { show.ticks - arrival < 60 }
+}
+
+spec fn seated_within_a_second(hoop: Hoop, show: Show) -> Bool {
+  any arrival in show.troupe.act(hoop).arrivals { show.ticks - arrival < 60 }
+}
+
+spec fn is_near_middle(hoop: Hoop, show: Show) -> Bool {
+  (across, forward) = (show.cat.at.x - hoop.x, show.cat.at.z - hoop.z)
+  (across * across + forward * forward).sqrt() <= 25.0
 }
 
 pub fn remark(show: Show) -> Text {
   // He raises no false hopes.
   claim every hoop: Hoop {
-    if result == "Up they go, through the {hoop.title} hoop!" { may_cheer(hoop, show) }
+    if result == "Up they go, through the {hoop.title} hoop!" {
+      (had_figure(hoop, show) and is_near_middle(hoop, show)) or seated_within_a_second(hoop, show)
+    }
   }
 
   // He never calls off a good nap while her column still reaches.
   claim every hoop: Hoop {
     if result == "Too cool to reach the {hoop.title}. Go and bask." {
-      not (may_cheer(hoop, show) and hoop.is_in_reach_of(show.cat))
+      not (had_figure(hoop, show) or seated_within_a_second(hoop, show))
+        or not hoop.is_in_reach_of(show.cat)
     }
   }
 
