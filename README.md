@@ -148,11 +148,13 @@ running, by 5:45 pm. A dawdler may run out of sun.
   A ticket's figure is 15 points over the least warmth that reaches its hoop. The day is won when all
   seven are full, and otherwise ends at sunset. After that, neither the result nor its review changes.
 
-**The ringmaster never says "Up they go" of a nap that began below the ticket's figure, unless that
-hoop has just seated someone.**
-- Proved: that rule, where "just" means in the last second. While she's still settling, he goes by the
-  warmth that she has then.
-- Only tested: that he does cheer a good nap, and his other remarks.
+**The ringmaster never says "Up they go" while she's off her mark, or of a nap that began below the
+ticket's figure, unless that hoop has just seated someone.** She's off her mark when she's on a ring but
+more than 25 from its middle, and he then says "Off her mark!" in place of the cheer.
+- Proved: he never cheers in those cases, where "just" means in the last second. While she's still
+  settling, he goes by the warmth that she has then. He says "Off her mark!" only if she is, she had the
+  figure, and her hoop hasn't just seated someone.
+- Only tested: that he does cheer a good nap, that he does say "Off her mark!", and his other remarks.
 
 **He doesn't call a good nap "Too cool" while her column still reaches the hoop.**
 - Proved: that rule, going by the game's own judgment of what she can reach.
@@ -163,8 +165,8 @@ hoop has just seated someone.**
   She's under a hoop when her middle is on its ring. Under an unfilled one, a nap gets a too-cool bill
   if she's below the figure, and not otherwise. Cloudy bills go to naps off the rings under a cloud, and
   to no others.
-- Only tested: that the bill is chosen as the nap begins, and that lying down with exactly the figure
-  seats somebody, which is tried once for each hoop.
+- Only tested: that the bill is chosen as the nap begins, and that lying down in a ring's middle with
+  exactly the figure seats somebody, which is tried once for each hoop.
 
 **The forecast names the next change.**
 - Proved: the change that it picks is still to come, and none comes sooner. It picks none only if none

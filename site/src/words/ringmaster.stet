@@ -7,6 +7,9 @@ import ../rules/sun
 // With fewer motes than this around her, a nap under a hoop is hardly worth taking.
 const thin_troupe = 12
 
+// Farther than this from the middle of a ring, her column may carry every mote past the hoop.
+const mark_leeway = 25.0
+
 // What the claims mean by a good nap: she lay down with the ticket's figure.
 spec fn had_figure(hoop: Hoop, show: Show) -> Bool {
   heat = if show.cat.posture() == :napping { show.cat.heat_at_nap } else { show.cat.heat }
@@ -38,6 +41,14 @@ pub fn remark(show: Show) -> Text {
     }
   }
 
+  // He sends her to a ring's middle only when she isn't there, and is warm enough for it to help.
+  claim if result == "Off her mark! Try the middle of the ring." {
+    hoops.above(show.cat.at) is some(hoop)
+      and not is_near_middle(hoop, show)
+      and had_figure(hoop, show)
+      and not seated_within_a_second(hoop, show)
+  }
+
   match show.outcome() {
     some(:triumph) => return "Seven chandeliers! The kitchen is on its feet."
     some(:nightfall) => return "The sun has left the building."
@@ -66,13 +77,13 @@ fn under(hoop: Hoop, show: Show) -> Text {
     return "Hardly an acrobat here! Stroll through some dust."
   }
 
-  if is_promising(hoop, show) { cheer(hoop) } else { too_cool(hoop) }
-}
-
-fn is_promising(hoop: Hoop, show: Show) -> Bool {
-  heat = if show.cat.posture() == :settling { show.cat.heat } else { show.cat.heat_at_nap }
   a_second_ago = show.ticks - sun.ticks_per_second
-  hoop.is_warm_enough(heat) or show.troupe.act(hoop).arrivals.any(tick => tick > a_second_ago)
+  if show.troupe.act(hoop).arrivals.any(tick => tick > a_second_ago) { return cheer(hoop) }
+
+  heat = if show.cat.posture() == :settling { show.cat.heat } else { show.cat.heat_at_nap }
+  if not hoop.is_warm_enough(heat) { return too_cool(hoop) }
+  if show.cat.at.distance_to(hoop.mark()) <= mark_leeway { return cheer(hoop) }
+  "Off her mark! Try the middle of the ring."
 }
 
 fn cheer(hoop: Hoop) -> Text { "Up they go, through the {hoop.title} hoop!" }

@@ -53,8 +53,11 @@ test "a cat at the edge of a ring isn't told to try a ring" {
   var show = Show()
   _ = heard(edit show, 10)
   show.send_cat(Hoop.kettle.mark().plus(Spot { x: 48.0, z: 0.0 }), :stroll)
-  expect heard(edit show, 10)[1..]
-    == ["Up they go, through the Kettle hoop!", "Bravo! The Kettle is full. Back to the sun!"]
+  expect heard(edit show, 10)[1..] == [
+    off_her_mark,
+    "Up they go, through the Kettle hoop!",
+    "Bravo! The Kettle is full. Back to the sun!",
+  ]
 }
 
 // The day as she begins a nap under the Kettle, having been sent there after this tick.
@@ -232,4 +235,12 @@ test "just beyond 25, she's off her mark until a mote takes its seat" {
   expect points.map(point => point.2)
     == ["Up they go, through the Kettle hoop!", "Too cool to reach the Kettle. Go and bask."]
   expect points[1].0 == 52 and show.troupe.act(:kettle).seated() == 19
+}
+
+test "exactly 25 from the middle is still her mark" {
+  (distance, said) = each((25.0, "Up they go, through the Kettle hoop!"), (25.01, off_her_mark))
+  var show = Show()
+  _ = heard(edit show, 10)
+  show.send_cat(Hoop.kettle.mark().plus(Spot { x: distance, z: 0.0 }), :stroll)
+  expect heard(edit show, 10)[1] == said
 }
