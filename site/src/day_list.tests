@@ -1,5 +1,5 @@
 import test_tabs { BoundingBox, BrowserTab, css, open_tab, wait }
-import ./helpers { chosen_day, is_inside, open_days, open_playbill }
+import ./helpers { chosen_day, click_at, is_inside, open_days, open_playbill }
 
 with test_tabs
 
@@ -52,6 +52,23 @@ test "the arrows and the pointer choose among the open days, and never a closed 
     wait(500ms)
     expect chosen_day(tab) == day
   }
+}
+
+test "after a click on the kitchen floor, the arrows still choose a day and Enter plays it" {
+  set_time_limit(4m)
+  tab = open_playbill(:grand_gala)
+  click_at(tab, 400.0, 800.0)
+  tab.press("left")
+  expect chosen_day(tab) == :spring_cleaning
+  tab.press("enter")
+  tab.press("p")
+  expect tab.texts(css("dialog .ribbon")) == ["Spring Cleaning"]
+}
+
+test "the small print says when its advice is for" {
+  set_time_limit(4m)
+  expect open_playbill().texts(css(".small-print"))
+    == ["Once the curtain is up, click or tap where the cat should lie, or use the arrow keys."]
 }
 
 // At 10:10 am she's fully warm, unless the day has clouds.

@@ -1,6 +1,6 @@
 // The season, played on the page: what each win records, opens and offers.
 import test_tabs { BrowserTab, css, open_tab, role, wait }
-import ./helpers { Twins, chosen_day, open_days }
+import ./helpers { Twins, chosen_day, click_at, open_days }
 import ./rules/hoops { Hoop }
 import ./rules/rehearsals { gala_cues }
 import ./rules/show { Show }
@@ -64,6 +64,16 @@ test "a win is its own day's record from that moment, and a later win changes no
   expect (finish, later) == ("2:51 pm", "3:55 pm") and tab.has_text(css(".summary"), later)
   expect tab.texts(css(".curtain-call .ribbon")) == ["Passing Clouds"]
   expect tab.is_visible("House record: {finish}") and tab.stored(:local, "scrapbook") == stored
+}
+
+test "after a win and a click on the kitchen, Enter still begins the next day" {
+  set_time_limit(8m)
+  tab = Twins().tab
+  _ = win(tab, :opening_day)
+  wait(4s)
+  click_at(tab, 800.0, 800.0)
+  tab.press("enter")
+  expect tab.texts(css(".clock b, .forecast")) == ["9:00 am", "Cloud at 10:00 am"]
 }
 
 test "if the browser can't save, days still open for that visit" {
