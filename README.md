@@ -191,6 +191,9 @@ directions may scroll, but its heading and its three finger-sized buttons stay i
 tested, by touch and by mouse, on every day at those two sizes and on the Gala in some 80 windows. The
 playbill and a curtain call are tested to fit those windows too, by touch.
 
+**The playbill and the curtain call keep their keys after a press on the kitchen,** or on their own
+paper. The focus goes back to the gold button. This is only tested, by mouse and by finger.
+
 **The curtain call shows all seven hoops at once.** A picture that's too wide shrinks to fit, until the
 next day. This is only tested, won and lost, in six shapes of window.
 

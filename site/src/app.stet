@@ -24,6 +24,8 @@ task pause_on_leaving {
 view Page() {
   <main
     class="circus dark"
+    tabindex="-1"
+    on.focus={posters.take_focus()}
     on.keydown={key_down(event)}
     on.keyup={controls.key_up(event)}
     on.pointerdown={controls.note_press(event)}

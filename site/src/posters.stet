@@ -11,6 +11,10 @@ import ./scrapbook
 import ./words/days
 import ./words/notices
 
+// A press on anything but a control takes the focus to whatever is behind, where a poster can't
+// hear its keys. So this hands it on to the poster's main button, if a poster is up.
+pub fn take_focus() { Window.focus_match(".poster .primary", 0) }
+
 pub view Playbill() {
   var picked: Day? = none
 
@@ -31,6 +35,7 @@ pub view Playbill() {
   <form
     class="poster playbill"
     tabindex="-1"
+    on.focus={take_focus()}
     on.keydown={key_down(event)}
     on.submit={game.raise_curtain(@chosen)}
   >
@@ -49,7 +54,9 @@ pub view Playbill() {
     </ol>
     <DayList chosen={@chosen} on.choose={@picked = value}/>
     <button class="primary" autofocus>"Raise the curtain"</button>
-    <p class="small-print">"Click or tap where the cat should lie, or use the arrow keys."</p>
+    <p class="small-print">
+      "Once the curtain is up, click or tap where the cat should lie, or use the arrow keys."
+    </p>
   </form>
 }
 
