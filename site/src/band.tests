@@ -1,7 +1,10 @@
 import test_tabs { wait }
-import ./helpers { open_show }
+import ./helpers { Twins, open_show }
+import ./rules/hoops { Hoop }
 
-test "the band is silenced by its button or by M, and stays as it was left" with test_tabs {
+with test_tabs
+
+test "the band is silenced by its button or by M, and stays as it was left" {
   set_time_limit(4m)
   tab = open_show()
   wait(2s)
@@ -11,4 +14,29 @@ test "the band is silenced by its button or by M, and stays as it was left" with
   expect tab.is_visible("Strike up the band")
   tab.press("m")
   expect tab.is_visible("Silence the band")
+}
+
+test "with storage full, the band stays silenced for the visit, and no notice comes up" {
+  set_time_limit(8m)
+  var twins = Twins()
+  tab = copy twins.tab
+  tab.resize(390, 800)
+  tab.set_storage_full(true)
+  tab.press("m")
+  expect tab.is_visible("Strike up the band") and not tab.screen().contains("be saved")
+
+  // Coming back to the window makes the page look at its storage again.
+  tab.hide()
+  tab.show()
+  tab.click("Start the day again")
+  expect tab.is_visible("Strike up the band")
+
+  tab.resize(700, 400)
+  for hoop in Hoop.all { twins.fill(hoop) }
+
+  wait(4s)
+  expect tab.is_visible("This browser can't save, so wins last for this visit.")
+  expect not tab.screen().contains("be saved")
+  tab.press("enter")
+  expect tab.is_visible("Strike up the band")
 }
