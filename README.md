@@ -197,9 +197,12 @@ paper. The focus goes back to the gold button. This is only tested, by mouse and
 **The curtain call shows all seven hoops at once.** A picture that's too wide shrinks to fit, until the
 next day. This is only tested, won and lost, in six shapes of window.
 
-It's only tested that the picture comes back after the browser wipes it. The sound's switch is tested,
-but nothing checks how the band sounds. The proofs about flight rely on each mote's traits being from
-0 to 1, which is checked as it's made.
+**If the browser can't save, the sound's switch lasts for that visit, with no notice.** This is only
+tested, with storage full and with it blocked.
+
+It's only tested that the picture comes back after the browser wipes it. Nothing checks how the band
+sounds. The proofs about flight rely on each mote's traits being from 0 to 1, which is checked as it's
+made.
 
 ## Where things are
 

@@ -34,7 +34,8 @@ const purr = [-19, 1]
 const purr_pulses = 24
 const pulse_seconds = 0.04
 
-live muting = storage.slot("is_muted", false)
+// If this can't be saved it lasts for the visit, and Stet's notice would only cover the tickets.
+live muting = storage.slot("is_muted", false, shows_notice: false)
 pub live is_muted = @muting.value
 
 live is_playing = game.phase == :performance and not @is_muted

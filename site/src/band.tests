@@ -25,7 +25,7 @@ test "with storage full, the band stays silenced for the visit, and no notice co
   tab.press("m")
   expect tab.is_visible("Strike up the band") and not tab.screen().contains("be saved")
 
-  // Coming back to the window makes the page look at its storage again.
+  // Leaving the window calls an interval.
   tab.hide()
   tab.show()
   tab.click("Start the day again")
