@@ -5,11 +5,6 @@ acrobats. Bask in the sun to warm your fur, stroll into the shade with the troup
 nap under a hoop so that your warm air lifts them through it. Fill all seven hoops before sunset,
 which is four minutes away. The browser remembers your earliest finish on each of the season's days.
 
-**A question for the owner: should a tickle warm her in the shade?** The ticket for tickling doesn't
-mention the sun, but SPEC.md says that she gains heat only in sunlight, and that rule was kept. So in
-the shade, on a ring or under a cloud, she only flicks an ear. To make up a ticket's figure, tickle her
-before she leaves the sun.
-
 | To | Pointer or finger | Keys |
 |-|-|-|
 | Stroll | Click, tap or drag on the floor | Arrows or WASD |
@@ -32,6 +27,8 @@ reaches its hoop, since shade costs five points a second while the motes climb.
   wriggles under a "Prrr!" for a second, and is heard unless the band is silenced. It's the same nap.
 - **One that can't warm her only flicks an ear,** and starts no wait. That's when she's out of the sun,
   has 100%, or purred less than 10 clock minutes ago. Each day begins with no wait.
+- **A tickle never warms her out of the sun,** so to make up a ticket's figure, tickle her before she
+  leaves it.
 - **She can be tickled only while she naps and the show is on.** At other times T does nothing, and a
   press on her is a press on the floor. So is one on her tail.
 - **A tickle is never half of a double click,** so it starts no run. A drag that begins on her leads her
@@ -62,6 +59,12 @@ Minutes are the kitchen clock's. Every day has the same kitchen and starting dus
   the Gala.
 - **A record** is kept from the moment of the win, and one from before there was a season is Opening
   Day's. If the browser can't save, records and open days last for that visit.
+
+## Limits
+
+- The smallest window is 568 by 320, or 320 by 568 upright.
+- 1 to 7 need keys that type those digits. Where the top row types something else, use the tickets.
+- Forced colors aren't supported. With them, the playbill doesn't show which day is chosen.
 
 ## Running it
 

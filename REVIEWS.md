@@ -1,5 +1,8 @@
 # Reviews
 
+The ticket of 08d1288 settled both of these. Their bugs are fixed, and README.md has the answers to
+their questions.
+
 ## 2027-01-08, after tickling (f253d34)
 
 One bug was found, in the layout. None was found in the rules.
