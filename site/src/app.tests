@@ -1,6 +1,7 @@
 // Whole days, played from the first poster to the last.
 import test_tabs { BrowserTab, becomes_true, css, role, wait }
 import ./helpers { open_show, scene }
+import ./rules/playing { pass_ticks }
 import ./rules/show { Show }
 
 with test_tabs
@@ -70,8 +71,7 @@ test "the day is the same on a slow screen and a fast one" {
   tab.resize(700, 400)
   wait(4s)
   var show = Show()
-  for _ in 0..240 { show.advance() }
-
+  pass_ticks(edit show, 240)
   census = show.troupe.census()
   expect tab.texts(css(".census b")) == ["{census.fallen}", "{census.aloft}", "0"]
   expect tab.is_visible("Warmth {show.cat.warmth_percent()}%")

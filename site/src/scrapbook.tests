@@ -2,7 +2,7 @@
 import test_tabs { BrowserTab, css, open_tab, role, wait }
 import ./helpers { Twins, chosen_day, click_at, open_days }
 import ./rules/hoops { Hoop }
-import ./rules/rehearsals { gala_cues }
+import ./rules/playing { gala_cues }
 import ./rules/show { Show }
 import ./rules/sun
 

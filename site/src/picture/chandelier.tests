@@ -1,21 +1,12 @@
 import test_tabs { BoundingBox, BrowserTab, css, wait }
 import ../helpers { Twins, box_around, is_inside, open_show, scene }
 import ../rules/hoops { Hoop }
+import ../rules/playing { play_out }
 import ../rules/show { Show }
-import ../rules/understudy { Understudy }
-
-fn triumph() -> Show {
-  var show = Show(), understudy = Understudy.basking
-  while show.outcome() is none {
-    understudy.direct(edit show)
-    show.advance()
-  }
-
-  show
-}
 
 test "every seated mote has a place of its own, on the rim and in the chandelier" {
-  show = triumph()
+  var show = Show()
+  play_out(edit show)
   tick = show.ticks + 100
   for act in show.troupe.acts {
     for seat in 0..act.seated() {
@@ -29,7 +20,8 @@ test "every seated mote has a place of its own, on the rim and in the chandelier
 }
 
 test "a chandelier hangs about its hoop, and wheels" {
-  show = triumph()
+  var show = Show()
+  play_out(edit show)
   for act in show.troupe.acts {
     for seat in 0..act.seated() {
       place = in_chandelier(act, seat, show.ticks)

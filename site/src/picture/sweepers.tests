@@ -1,7 +1,7 @@
 import test_tabs { TestColor, wait }
 import ../helpers { Twins }
 import ../rules/hoops { Hoop }
-import ../rules/rehearsals { take_hoops }
+import ../rules/playing { pass_ticks, take_hoops }
 import ../rules/season { Day }
 
 test "the mice come and go through the wings, and their brooms are where the sweeping is" {
@@ -27,11 +27,9 @@ test "a win sends the mice off, brooms up, before the curtain call" {
   set_time_limit(2m)
   var show = Show(:spring_cleaning)
   take_hoops(edit show, Hoop.all.reversed(), glance: 60)
-  for _ in 0..30 { show.advance() }
-
+  pass_ticks(edit show, 30)
   expect rank_in(show)?.raised == 1.0
-  for _ in 0..150 { show.advance() }
-
+  pass_ticks(edit show, 150)
   expect rank_in(show) is none
 }
 

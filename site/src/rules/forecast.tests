@@ -1,4 +1,4 @@
-import ./rehearsals
+import ./playing
 
 // Each thing that the forecast says through a day, with what the clock shows as it first says it.
 fn readings(day: Day) -> List<(Text, Text?)> {
@@ -44,6 +44,6 @@ test "the Gala's forecast names whichever change is next" {
 
 test "a show that's won has no forecast" {
   set_time_limit(2m)
-  show = rehearsals.play_gala()
+  show = playing.play_gala()
   expect after(show.day, show.time) is not none and for_show(show) is none
 }

@@ -1,6 +1,6 @@
 import ./cat { Pace }
 import ./hoops { Hoop }
-import ./rehearsals { pass_until, take_hoops }
+import ./playing { pass_ticks, pass_until, take_hoops }
 import ./room { Point, Spot }
 import ./show { Show }
 import ./troupe { drifted }
@@ -63,8 +63,7 @@ test "the dust at the wall can be fetched" {
   show.send_cat(Spot { x: 560.0, z: sun.center(show.time).z }, :stroll)
   while show.cat.errand is not none { show.advance() }
 
-  for _ in 0..60 { show.advance() }
-
+  pass_ticks(edit show, 60)
   show.send_cat(sun.center(show.time), :stroll)
   while show.cat.errand is not none { show.advance() }
 

@@ -1,5 +1,5 @@
 import ./hoops { Hoop }
-import ./rehearsals { play_gala, take_hoops }
+import ./playing { play_gala, take_hoops }
 import ./show { Show }
 import ./sun
 

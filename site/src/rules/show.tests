@@ -1,10 +1,6 @@
 import ./hoops { Hoop }
-import ./rehearsals { pass_until }
+import ./playing { pass_seconds, pass_until }
 import ./troupe { Census }
-
-fn pass(edit show: Show, seconds: Int) {
-  for _ in 0..seconds * sun.ticks_per_second { show.advance() }
-}
 
 fn motes_near(show: Show, spot: Spot) -> Int {
   show.troupe.loose.count(mote => mote.at.below().distance_to(spot) < 170.0)
@@ -17,15 +13,15 @@ test "the day opens with all the dust on the floor" {
 
 test "basking raises a column, but fills no hoop" {
   var show = Show()
-  pass(edit show, 20)
+  pass_seconds(edit show, 20)
   expect show.troupe.census().aloft > 150 and show.troupe.census().seated == 0
 }
 
 test "warmth that's carried under a hoop fills that one alone, and it stays full" {
   var show = Show()
-  pass(edit show, 9)
+  pass_seconds(edit show, 9)
   show.send_cat(Hoop.chair.mark(), :stroll)
-  pass(edit show, 40)
+  pass_seconds(edit show, 40)
   expect show.troupe.acts.map(act => act.seated()) == [80, 0, 0, 0, 0, 0, 0]
   expect show.troupe.census() == Census { fallen: 920, aloft: 0, seated: 80 }
 }
@@ -33,7 +29,7 @@ test "warmth that's carried under a hoop fills that one alone, and it stays full
 test "a cold nap under a hoop seats nobody" {
   var show = Show()
   show.send_cat(Hoop.chair.mark(), each(Pace.stroll, Pace.run))
-  pass(edit show, 15)
+  pass_seconds(edit show, 15)
   expect show.troupe.census().seated == 0
 }
 
@@ -41,7 +37,7 @@ test "a stroll brings the troupe along, and a run leaves it behind" {
   pace = each(Pace.stroll, Pace.run)
   goal = Spot { x: 250.0, z: 270.0 }
   var show = Show()
-  pass(edit show, 9)
+  pass_seconds(edit show, 9)
   show.send_cat(goal, pace)
   while show.cat.at != goal { show.advance() }
   near = motes_near(show, goal)
@@ -52,19 +48,19 @@ test "dust in the farthest corners can be gathered" {
   corner = Spot { x: each(-620.0, 620.0), z: each(0.0, 520.0) }
   var show = Show()
   expect motes_near(show, corner) > 0
-  pass(edit show, 9)
+  pass_seconds(edit show, 9)
   show.send_cat(corner, :stroll)
-  pass(edit show, 9)
+  pass_seconds(edit show, 9)
   show.send_cat(Spot { x: 0.0, z: 270.0 }, :stroll)
-  pass(edit show, 6)
+  pass_seconds(edit show, 6)
   expect motes_near(show, corner) == 0
 }
 
 test "night falls after four minutes" {
   var show = Show()
-  pass(edit show, 239)
+  pass_seconds(edit show, 239)
   expect show.outcome() is none
-  pass(edit show, 1)
+  pass_seconds(edit show, 1)
   expect show.outcome() == :nightfall
 }
 
@@ -83,9 +79,9 @@ fn fingerprint(show: Show) -> u64 {
 fn tour_of_hoops(day: Day) -> Show {
   var show = Show(day)
   for hoop in Hoop.all {
-    pass(edit show, 10)
+    pass_seconds(edit show, 10)
     show.send_cat(hoop.mark(), :stroll)
-    pass(edit show, 7)
+    pass_seconds(edit show, 7)
     show.send_cat(sun.center(show.time), :run)
   }
 
@@ -126,13 +122,13 @@ test "a cat who strolls from the sun, and lies down with just what a ticket asks
 
   // She waits in the wings until the sun is near the hoop.
   show.halt_cat()
-  pass(edit show, 25 * Int(hoop))
+  pass_seconds(edit show, 25 * Int(hoop))
   show.send_cat(sun.center(show.time), :stroll)
   while warmth_on_arrival(show, hoop) < hoop.warmth_needed() { show.advance() }
 
   expect warmth_on_arrival(show, hoop) == hoop.warmth_needed()
   show.send_cat(hoop.mark(), :stroll)
-  pass(edit show, 15)
+  pass_seconds(edit show, 15)
   expect show.troupe.act(hoop).seated() > 0
 }
 

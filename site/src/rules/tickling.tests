@@ -1,7 +1,7 @@
 import ../words/billing
 import ./cat { Pace }
 import ./hoops { Hoop }
-import ./rehearsals { pass_until, play_gala }
+import ./playing { nap_at, pass_ticks, pass_until, pass_until_nap, pass_until_over, play_gala }
 import ./season { Day }
 import ./show { Show }
 import ./sun
@@ -28,11 +28,6 @@ fn time_when_hot(take show: Show) -> Text {
   sun.clock_text(show.time)
 }
 
-fn nap_under(edit show: Show, hoop: Hoop) {
-  show.send_cat(hoop.mark(), :stroll)
-  while show.cat.posture() != :napping { show.advance() }
-}
-
 test "a purr is worth 15 points at once, in the same nap, on any day" {
   var show = Show(Day.all[each(0..4)])
   pass_until(edit show, "9:10 am")
@@ -51,8 +46,7 @@ test "she won't purr again for ten minutes, and a flick doesn't start the wait a
 
 test "the wait is 240 ticks, wherever in a minute it begins" {
   var show = Show()
-  while show.time < 150 { show.advance() }
-
+  pass_ticks(edit show, 150)
   while show.time < 390 {
     show.tickle_cat()
     expect show.cat.purred_at == 150
@@ -75,7 +69,7 @@ test "a tickle before she sets out makes up the Kettle's figure" {
   var show = Show()
   pass_until(edit show, "9:17 am")
   if is_tickled { expect tickle_at(edit show, "9:17 am") == ("purr", 68, 83) }
-  nap_under(edit show, :kettle)
+  nap_at(edit show, Hoop.kettle.mark())
   expect show.cat.warmth_percent() == warmth and billing.for_nap(show).headline == headline
   pass_until(edit show, "10:00 am")
   expect show.troupe.act(:kettle).seated() == seated
@@ -95,11 +89,9 @@ test "nothing happens while she strolls, runs or settles" {
 test "nothing happens once the show is won or lost" {
   set_time_limit(2m)
   var show = if each(true, false) { play_gala() } else { Show() }
-  while show.outcome() is none { show.advance() }
-
+  pass_until_over(edit show)
   show.send_cat(sun.center(show.time), :run)
-  while show.cat.posture() != :napping { show.advance() }
-
+  pass_until_nap(edit show)
   expect show.is_cat_in_sun() == (show.outcome() == :triumph)
   heat = show.cat.heat
   show.tickle_cat()
@@ -115,6 +107,6 @@ test "under a cloud she only flicks an ear, and she purrs once it has passed" {
 test "on a ring, which is in the shade, she only flicks an ear" {
   var show = Show()
   pass_until(edit show, "9:17 am")
-  nap_under(edit show, :kettle)
+  nap_at(edit show, Hoop.kettle.mark())
   expect tickle_at(edit show, "9:25 am") == ("flick", 55, 55)
 }

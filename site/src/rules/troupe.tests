@@ -1,3 +1,4 @@
+import ./playing { pass_ticks }
 import ./room { Point }
 import ./show { Show }
 import ./understudy { Understudy }
@@ -34,14 +35,11 @@ test "on every tick of a day, each hoop seats all the motes that rise through it
 
 test "motes that rise through as she runs off take their seats" {
   var show = Show()
-  while show.ticks < 600 { show.advance() }
-
+  pass_ticks(edit show, 600)
   show.send_cat(Hoop.chair.mark(), :stroll)
-  while show.ticks < 810 { show.advance() }
-
+  pass_ticks(edit show, 210)
   expect show.troupe.act(:chair).seated() == 17
   show.send_cat(sun.center(show.time), :run)
-  while show.ticks < 930 { show.advance() }
-
+  pass_ticks(edit show, 120)
   expect show.troupe.act(:chair).seated() == 20
 }

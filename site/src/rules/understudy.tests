@@ -1,13 +1,6 @@
 import random
 import ./cat { Cat }
-
-fn play_out(edit show: Show) {
-  var understudy = Understudy.basking
-  while show.outcome() is none {
-    understudy.direct(edit show)
-    show.advance()
-  }
-}
+import ./playing { pass_ticks, play_out }
 
 // The day has no chance in it, so this one performance settles the matter for every player.
 test "every hoop can be filled before sunset, with half the day to spare" {
@@ -50,8 +43,7 @@ test "at any hour, a stroll from the sun brings enough heat to reach any hoop" {
 test "a hoop that's left until the last minute and a half can still be filled" {
   hoop = Hoop.all[each(0..7)]
   var show = Show()
-  while show.time < sun.sunset - 5400 { show.advance() }
-
+  pass_ticks(edit show, sun.sunset - 5400)
   while not show.troupe.act(hoop).is_full() {
     if show.cat.heat == full_heat {
       show.send_cat(hoop.mark(), :stroll)

@@ -1,4 +1,4 @@
-import ../rules/rehearsals { pass_until }
+import ../rules/playing { nap_at, pass_ticks, pass_until }
 import ../rules/room { Spot }
 import ../rules/season { Day }
 import ./alphabet
@@ -14,9 +14,7 @@ test "every headline can be set in type, in words narrow enough for a phone" {
 }
 
 fn headline_at(edit show: Show, spot: Spot) -> Text {
-  show.send_cat(spot, :stroll)
-  while show.cat.posture() != :napping { show.advance() }
-
+  nap_at(edit show, spot)
   for_nap(show).headline
 }
 
@@ -24,11 +22,9 @@ test "the billing suits the nap" {
   var show = Show()
   expect headline_at(edit show, Hoop.chair.mark()) == "The Tepid Terror"
   expect headline_at(edit show, Spot { x: -360.0, z: 270.0 }) == "The Living Furnace"
-  for _ in 0..420 { show.advance() }
-
+  pass_ticks(edit show, 420)
   expect headline_at(edit show, Hoop.chair.mark()) == "The Bentwood Bound"
-  for _ in 0..420 { show.advance() }
-
+  pass_ticks(edit show, 420)
   expect headline_at(edit show, Spot { x: 0.0, z: 500.0 }) == "Doze of Destiny"
   expect headline_at(edit show, Hoop.chair.mark()) == "Encore!"
 }

@@ -1,5 +1,5 @@
 import ../rules/hoops { Hoop }
-import ../rules/rehearsals
+import ../rules/playing { nap_at, pass_ticks, pass_until_over, play_gala }
 import ./alphabet
 
 test "every verdict can be set in type" {
@@ -10,20 +10,16 @@ test "every verdict can be set in type" {
 
 test "a nap that's taken after sunset isn't counted" {
   var show = Show()
-  while show.time < sun.sunset - 60 { show.advance() }
-
-  show.send_cat(Hoop.teacup.mark(), :stroll)
-  while show.cat.posture() != :napping { show.advance() }
-
+  pass_ticks(edit show, sun.sunset - 60)
+  nap_at(edit show, Hoop.teacup.mark())
   expect for_show(show).summary == "0 of 7 hoops filled by sunset, in 1 nap."
 }
 
 test "winning the Gala gets its own notice, and losing it an ordinary one" {
   set_time_limit(2m)
-  won = for_show(rehearsals.play_gala())
+  won = for_show(play_gala())
   expect won.headline == "Immortal!" and won.review.contains("We laid down our brooms")
   var show = Show(:grand_gala)
-  while show.outcome() is none { show.advance() }
-
+  pass_until_over(edit show)
   expect for_show(show).headline == "Good Night"
 }

@@ -1,4 +1,4 @@
-import ../rules/rehearsals { pass_until }
+import ../rules/playing { nap_at, pass_seconds, pass_ticks, pass_until, pass_until_nap }
 import ../rules/room { Spot }
 import ../rules/season { Day }
 import ./billing
@@ -38,20 +38,20 @@ test "the ringmaster says why a nap isn't working" {
 
 test "a warm cat who has outrun her troupe is told to gather some dust" {
   var show = Show()
-  _ = heard(edit show, 12)
+  pass_seconds(edit show, 12)
 
   // She first leads away the dust that was lying there.
   show.send_cat(Spot { x: 490.0, z: 350.0 }, :stroll)
-  _ = heard(edit show, 10)
+  pass_seconds(edit show, 10)
   show.send_cat(sun.center(show.time), :stroll)
-  _ = heard(edit show, 15)
+  pass_seconds(edit show, 15)
   show.send_cat(Hoop.high_chair.mark(), :run)
   expect heard(edit show, 3).has("Hardly an acrobat here! Stroll through some dust.")
 }
 
 test "a cat at the edge of a ring isn't told to try a ring" {
   var show = Show()
-  _ = heard(edit show, 10)
+  pass_seconds(edit show, 10)
   show.send_cat(Hoop.kettle.mark().plus(Spot { x: 48.0, z: 0.0 }), :stroll)
   expect heard(edit show, 10)[1..] == [
     off_her_mark,
@@ -63,11 +63,8 @@ test "a cat at the edge of a ring isn't told to try a ring" {
 // The day as she begins a nap under the Kettle, having been sent there after this tick.
 fn kettle_nap(tick: Int) -> Show {
   var show = Show()
-  while show.ticks < tick { show.advance() }
-
-  show.send_cat(Hoop.kettle.mark(), :stroll)
-  while show.cat.posture() != :napping { show.advance() }
-
+  pass_ticks(edit show, tick)
+  nap_at(edit show, Hoop.kettle.mark())
   show
 }
 
@@ -120,8 +117,7 @@ test "a nap that begins a little short is cheered once a mote takes its seat" {
 
 test "while she settles he goes by her warmth, and thinks again if it falls below the figure" {
   var show = Show()
-  while show.ticks < 432 { show.advance() }
-
+  pass_ticks(edit show, 432)
   show.send_cat(Hoop.kettle.mark(), :stroll)
   while show.cat.posture() != :settling { show.advance() }
 
@@ -166,8 +162,7 @@ const off_her_mark = "Off her mark! Try the middle of the ring."
 // The day as she stops, once each arrow has been held for its ticks, beginning after this tick.
 fn steered(tick: Int, holds: [(Spot, Int)]) -> Show {
   var show = Show()
-  while show.ticks < tick { show.advance() }
-
+  pass_ticks(edit show, tick)
   for (way, ticks) in holds {
     for _ in 0..ticks {
       show.send_cat(show.cat.at.plus(way.times(110.0)), :stroll)
@@ -181,15 +176,11 @@ fn steered(tick: Int, holds: [(Spot, Int)]) -> Show {
 
 fn from_middle(show: Show, hoop: Hoop) -> Text { show.cat.at.distance_to(hoop.mark()).to_fixed(1) }
 
-fn lie_down(edit show: Show) {
-  while show.cat.posture() != :napping { show.advance() }
-}
-
 test "a warm nap at a ring's edge that seats nobody is called off her mark, and never cheered" {
   var show = steered(390, [(left, 72), (down, 114)])
   expect from_middle(show, :chair) == "44.8"
   var napping = copy show
-  lie_down(edit napping)
+  pass_until_nap(edit napping)
   expect napping.ticks == 594 and napping.cat.warmth_percent() == 54
   expect billing.for_nap(napping).headline == "The Bentwood Bound"
   expect turning_points(edit show, :chair) == [
@@ -203,9 +194,8 @@ test "a warm nap at a ring's edge that seats nobody is called off her mark, and 
 
 test "a step from there to the middle is cheered, and fills the hoop" {
   var show = steered(390, [(left, 72), (down, 114)])
-  lie_down(edit show)
-  show.send_cat(Hoop.chair.mark(), :stroll)
-  lie_down(edit show)
+  pass_until_nap(edit show)
+  nap_at(edit show, Hoop.chair.mark())
   expect show.cat.warmth_percent() == 51
   expect heard(edit show, 10) == [
     "Up they go, through the Chair-Back hoop!",
@@ -240,7 +230,7 @@ test "just beyond 25, she's off her mark until a mote takes its seat" {
 test "exactly 25 from the middle is still her mark" {
   (distance, said) = each((25.0, "Up they go, through the Kettle hoop!"), (25.01, off_her_mark))
   var show = Show()
-  _ = heard(edit show, 10)
+  pass_seconds(edit show, 10)
   show.send_cat(Hoop.kettle.mark().plus(Spot { x: distance, z: 0.0 }), :stroll)
   expect heard(edit show, 10)[1] == said
 }

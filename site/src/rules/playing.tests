@@ -1,13 +1,44 @@
 // Ways to play a show, which several files' tests share.
 import ./cat { full_heat }
 import ./hoops { Hoop }
+import ./room { Spot }
 import ./show { Show }
 import ./sun
+import ./understudy { Understudy }
+
+pub fn pass_ticks(edit show: Show, ticks: Int) {
+  for _ in 0..ticks { show.advance() }
+}
+
+pub fn pass_seconds(edit show: Show, seconds: Int) { pass_ticks(edit show, seconds * 60) }
 
 // Plays on until the tick on which the clock first shows this.
 pub fn pass_until(edit show: Show, clock: Str) {
   while sun.clock_text(show.time) != clock {
     expect show.outcome() is none
+    show.advance()
+  }
+}
+
+pub fn pass_until_nap(edit show: Show) {
+  while show.cat.posture() != :napping { show.advance() }
+}
+
+pub fn pass_until_over(edit show: Show) {
+  while show.outcome() is none { show.advance() }
+}
+
+// Sends her strolling there, and plays on until her nap begins.
+pub fn nap_at(edit show: Show, spot: Spot) {
+  show.send_cat(spot, :stroll)
+  pass_until_nap(edit show)
+}
+
+// The understudy plays the rest of the day.
+pub fn play_out(edit show: Show) {
+  var understudy = Understudy.basking
+  while show.outcome() is none {
+    understudy.direct(edit show)
     show.advance()
   }
 }
@@ -50,12 +81,10 @@ pub const gala_cues: List<(Int, Hoop?)> = [
 pub fn play_gala() -> Show {
   var show = Show(:grand_gala)
   for (second, hoop) in gala_cues {
-    while show.ticks < second * 60 { show.advance() }
-
+    pass_ticks(edit show, second * 60 - show.ticks)
     show.send_cat(hoop?.mark() else sun.center(show.time), :stroll)
   }
 
-  while show.outcome() is none { show.advance() }
-
+  pass_until_over(edit show)
   show
 }
