@@ -1,11 +1,8 @@
 import test_tabs { BoundingBox, BrowserTab, css, wait }
-import ./helpers {
-  Twins, box_around, click_at, is_inside, open_basking, open_show, scene, small_phones,
-  supported_windows,
-}
-import ./rules/cat { full_heat }
+import ./helpers { Twins, box_around, click_at, open_basking, open_show, scene }
 import ./rules/hoops { Hoop }
 import ./rules/room { Spot }
+import ./windows { is_inside, main_windows, shrink, small_phones, supported_windows }
 
 with test_tabs
 
@@ -66,8 +63,6 @@ test "the Colander's bill doesn't cover the cat" {
   }
 }
 
-const windows = [(844, 390), (1280, 800), (390, 800)]
-
 // The hoop, and a cat at the back, the middle and the front of its ring.
 fn cat_and_hoop(tab: BrowserTab, hoop: Hoop) -> List<BoundingBox> {
   [-52.0, 0.0, 52.0].map(z => cat_box(tab, hoop.mark().plus(Spot { x: 0.0, z })))
@@ -94,15 +89,13 @@ fn expect_clear_bill(tab: BrowserTab, hoop: Hoop) {
 
 // Returns the nap's headline.
 fn inspect_nap(edit twins: Twins, hoop: Hoop) -> Text {
-  twins.stroll_to(hoop)
-  while twins.show.cat.posture() != :napping { twins.pass(1) }
-
-  for (width, height) in windows {
+  twins.nap_under(hoop)
+  for (width, height) in main_windows {
     twins.tab.resize(width, height)
     expect_clear_bill(twins.tab, hoop)
   }
 
-  twins.tab.resize(700, 400)
+  shrink(twins.tab)
   twins.tab.texts(css(".announcement h2"))[0]
 }
 
@@ -111,9 +104,7 @@ test "each hoop's own bill is clear of that hoop, and of a cat on its ring" {
   var twins = Twins(), headlines = List<Text>()
   twins.tab.set_reduced_motion(true)
   for hoop in Hoop.all {
-    twins.stroll_to_sun()
-    while twins.show.cat.heat < full_heat { twins.pass(1) }
-
+    twins.bask()
     headlines.push(inspect_nap(edit twins, hoop))
   }
 
@@ -143,12 +134,8 @@ test "on a small phone's side, each hoop's bill keeps its headline, clear of the
   var twins = Twins(is_touch: true)
   twins.tab.set_reduced_motion(true)
   for hoop in Hoop.all {
-    twins.stroll_to_sun()
-    while twins.show.cat.heat < full_heat { twins.pass(1) }
-
-    twins.stroll_to(hoop)
-    while twins.show.cat.posture() != :napping { twins.pass(1) }
-
+    twins.bask()
+    twins.nap_under(hoop)
     for (width, height) in small_phones {
       twins.tab.resize(width, height)
       expect_clear_of(twins.tab, hoop)
@@ -173,17 +160,15 @@ test "in any window, the whole of a bill is clear of the cat and her hoop" {
   var twins = Twins(is_touch: true)
   tab = copy twins.tab
   tab.set_reduced_motion(true)
-  if headline is not ("The Tepid Terror" | "A Cold Open") { twins.pass(10) }
-  if headline == "A Cold Open" { twins.pass(3) }
+  if headline is not ("The Tepid Terror" | "A Cold Open") { twins.pass_seconds(10) }
+  if headline == "A Cold Open" { twins.pass_seconds(3) }
   if headline == "Encore!" {
     twins.fill(hoop)
     twins.stroll_to_sun()
-    twins.pass(1)
+    twins.pass_seconds(1)
   }
 
-  twins.stroll_to(hoop)
-  while twins.show.cat.posture() != :napping { twins.pass(1) }
-
+  twins.nap_under(hoop)
   expect tab.texts(css(".announcement h2")) == [headline]
   for (width, height) in supported_windows() {
     tab.resize(width, height)

@@ -1,17 +1,10 @@
 // Whole days, played from the first poster to the last.
 import test_tabs { BrowserTab, becomes_true, css, role, wait }
-import ./helpers { open_show, scene }
+import ./helpers { open_quick_show, scene }
 import ./rules/playing { pass_ticks }
 import ./rules/show { Show }
 
 with test_tabs
-
-// A small window and few frames make a day quicker to play.
-fn open_small_show() -> BrowserTab {
-  tab = open_show(frame_rate: 2)
-  tab.resize(700, 400)
-  tab
-}
 
 fn is_open(tab: BrowserTab, hoop: Int) -> Bool { tab.count(css("#ticket-{hoop}:not(.full)")) == 1 }
 
@@ -27,7 +20,7 @@ fn fill(tab: BrowserTab, hoop: Int) {
 
 test "following the tickets fills every hoop, and only an earlier finish replaces the record" {
   set_time_limit(6m)
-  tab = open_small_show()
+  tab = open_quick_show()
   record = each(30, 11_000)
   tab.store(:local, "scrapbook", "\{\"earliest_triumph\":{record}}")
   for hoop in 1..=7 { fill(tab, hoop) }
@@ -42,7 +35,7 @@ test "following the tickets fills every hoop, and only an earlier finish replace
 
 test "sunset ends an unfinished show, which sets no record, and the day can be played again" {
   set_time_limit(6m)
-  tab = open_small_show()
+  tab = open_quick_show()
   fill(tab, 1)
   wait(230s)
   expect tab.texts(css(".curtain-call h2, .curtain-call p")) == [
@@ -61,14 +54,13 @@ test "sunset ends an unfinished show, which sets no record, and the day can be p
 
 test "the show survives a heckler" {
   set_time_limit(6m)
-  open_small_show().run_random_steps(40)
+  open_quick_show().run_random_steps(40)
 }
 
 // The understudy's win speaks for every player only if their screens all get its day.
 test "the day is the same on a slow screen and a fast one" {
   set_time_limit(4m)
-  tab = open_show(frame_rate: each(5, 60, 125))
-  tab.resize(700, 400)
+  tab = open_quick_show(frame_rate: each(5, 60, 125))
   wait(4s)
   var show = Show()
   pass_ticks(edit show, 240)

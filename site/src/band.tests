@@ -1,6 +1,7 @@
 import test_tabs { wait }
 import ./helpers { Twins, open_show }
 import ./rules/hoops { Hoop }
+import ./windows { shrink }
 
 with test_tabs
 
@@ -31,7 +32,7 @@ test "with storage full, the band stays silenced for the visit, and no notice co
   tab.click("Start the day again")
   expect tab.is_visible("Strike up the band")
 
-  tab.resize(700, 400)
+  shrink(tab)
   for hoop in Hoop.all { twins.fill(hoop) }
 
   wait(4s)

@@ -1,5 +1,6 @@
-import test_tabs { BoundingBox, BrowserTab, css, open_tab, wait }
-import ./helpers { chosen_day, click_at, is_inside, open_days, open_playbill }
+import test_tabs { BrowserTab, css, open_tab, wait }
+import ./helpers { chosen_day, click_at, open_days, open_playbill, press_on }
+import ./windows { is_inside, main_windows, resize, shrink }
 
 with test_tabs
 
@@ -46,9 +47,7 @@ test "the arrows and the pointer choose among the open days, and never a closed 
   }
 
   for (card, day) in [(1, Day.opening_day), (4, Day.opening_day), (3, Day.spring_cleaning)] {
-    tab.point_at(css(".day:nth-child({card})"), 20.0, 20.0)
-    tab.pointer_down()
-    tab.pointer_up()
+    press_on(tab, css(".day:nth-child({card})"), 20.0, 20.0)
     wait(500ms)
     expect chosen_day(tab) == day
   }
@@ -74,7 +73,7 @@ test "the small print says when its advice is for" {
 // At 10:10 am she's fully warm, unless the day has clouds.
 fn has_clouds(tab: BrowserTab) -> Bool {
   tab.set_frame_rate(2)
-  tab.resize(700, 400)
+  shrink(tab)
   wait(28s)
   not tab.is_visible("Warmth 100%")
 }
@@ -103,10 +102,10 @@ test "a chosen day gives way if another tab clears the records that opened it" {
 test "the playbill shows every day whole, large enough to read and to tap" {
   set_time_limit(4m)
   tab = open_playbill(each(Day.opening_day, Day.grand_gala))
-  for (width, height) in [(1280, 800), (844, 390), (390, 800)] {
-    tab.resize(width, height)
+  for (width, height) in main_windows {
+    window = resize(tab, width, height)
     poster = tab.bounding_box(css(".playbill"))
-    expect is_inside(poster, BoundingBox { x: 0.0, y: 0.0, width: F64(width), height: F64(height) })
+    expect is_inside(poster, window)
     for card in tab.bounding_boxes(css(".day")) {
       expect is_inside(card, poster) and card.height >= 44.0
     }

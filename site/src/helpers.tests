@@ -1,28 +1,49 @@
+// Ways to open the page, press on it and look at it, which several files' tests share.
 import test_tabs { BoundingBox, BrowserTab, TestColor, css, open_blank_tab, wait }
 import ./picture/lens { Pixel }
 import ./rules/cat { full_heat }
 import ./rules/hoops { Hoop }
+import ./rules/playing
 import ./rules/room { Point }
 import ./rules/season { Day }
 import ./rules/show { Show }
 import ./rules/sun
+import ./windows { shrink }
 
-// The color at a place in the 1600 by 900 picture, whatever size the canvas is.
+// A click or a tap, this far from the target's top left corner.
+pub fn press_on(tab: BrowserTab, target: Str, x: F64, y: F64, is_finger: Bool = false) {
+  if is_finger {
+    tab.finger_down(target, x, y)
+    tab.finger_up()
+  } else {
+    tab.point_at(target, x, y)
+    tab.pointer_down()
+    tab.pointer_up()
+  }
+}
+
+// The next four take a place in the 1600 by 900 picture, whatever size the canvas is.
 pub fn color_at(tab: BrowserTab, x: F64, y: F64) -> TestColor {
-  scale = tab.bounding_box(css("canvas")).width / 1600.0
+  scale = canvas_scale(tab)
   tab.color_at(css("canvas"), x * scale, y * scale)
 }
 
 pub fn point_at(tab: BrowserTab, x: F64, y: F64) {
-  scale = tab.bounding_box(css("canvas")).width / 1600.0
+  scale = canvas_scale(tab)
   tab.point_at(css("canvas"), x * scale, y * scale)
 }
 
 pub fn click_at(tab: BrowserTab, x: F64, y: F64) {
-  point_at(tab, x, y)
-  tab.pointer_down()
-  tab.pointer_up()
+  scale = canvas_scale(tab)
+  press_on(tab, css("canvas"), x * scale, y * scale)
 }
+
+pub fn tap_at(tab: BrowserTab, x: F64, y: F64) {
+  scale = canvas_scale(tab)
+  press_on(tab, css("canvas"), x * scale, y * scale, is_finger: true)
+}
+
+fn canvas_scale(tab: BrowserTab) -> F64 { tab.bounding_box(css("canvas")).width / 1600.0 }
 
 // The part of the window that shows a thing which reaches this far from a point in the kitchen.
 pub fn box_around(tab: BrowserTab, point: Point, aside: F64, up: F64, down: F64) -> BoundingBox {
@@ -35,29 +56,6 @@ pub fn box_around(tab: BrowserTab, point: Point, aside: F64, up: F64, down: F64)
     width: 2.0 * aside * pixel.scale * across,
     height: (up + down) * pixel.scale * tall,
   }
-}
-
-pub fn is_inside(inner: BoundingBox, outer: BoundingBox) -> Bool {
-  outer.x <= inner.x <= outer.x + outer.width - inner.width
-    and outer.y <= inner.y <= outer.y + outer.height - inner.height
-}
-
-pub const small_phones = [(568, 320), (640, 360), (667, 331), (750, 342)]
-
-// Windows of every shape, from the smallest that the game supports, either way up. Most of these
-// lengths are where the layout changes, since that's where it's tightest.
-pub fn supported_windows() -> List<(Int, Int)> {
-  widths = [320, 390, 500, 568, 659, 660, 820, 844, 1200, 1920]
-  heights = [320, 390, 499, 500, 568, 600, 640, 800, 1200]
-  widths
-    .flat_map(width => heights.map(height => (width, height)))
-    .filter(((width, height)) => max(width, height) >= 568)
-}
-
-// Gives the window this size, and returns its box.
-pub fn resize(tab: BrowserTab, width: Int, height: Int) -> BoundingBox {
-  tab.resize(width, height)
-  BoundingBox { x: 0.0, y: 0.0, width: F64(width), height: F64(height) }
 }
 
 // What a screen reader says of the picture.
@@ -98,6 +96,17 @@ pub fn open_show(
   tab
 }
 
+// Few frames, in a small window, make a day quicker to play.
+pub fn open_quick_show(
+  day: Day = :opening_day,
+  frame_rate: Int = 2,
+  is_touch: Bool = false,
+) -> BrowserTab {
+  tab = open_show(day, frame_rate, is_touch)
+  shrink(tab)
+  tab
+}
+
 // Starts the show, and waits until the cat has made her entrance and is fully warm.
 pub fn open_basking() -> BrowserTab {
   tab = open_show()
@@ -109,16 +118,13 @@ pub fn open_basking() -> BrowserTab {
 // that show says where each thing ought to be on the canvas.
 pub data Twins { tab: BrowserTab, show: Show, scale: F64 = 1.0 }
 
-// A small window and few frames make a day quicker to play.
 pub fn Twins.new(day: Day = :opening_day, is_touch: Bool = false) -> Twins {
-  tab = open_show(day, frame_rate: 2, is_touch: is_touch)
-  tab.resize(700, 400)
-  Twins { tab, show: Show(day) }
+  Twins { tab: open_quick_show(day, is_touch: is_touch), show: Show(day) }
 }
 
-pub fn Twins.pass(edit self, seconds: Int) {
+pub fn Twins.pass_seconds(edit self, seconds: Int) {
   wait(1s * seconds)
-  for _ in 0..seconds * 60 { @show.advance() }
+  playing.pass_seconds(edit @show, seconds)
 
   // This ends a test that's waiting for something that never comes.
   expect @show.outcome() != :nightfall
@@ -134,20 +140,32 @@ pub fn Twins.stroll_to_sun(edit self) {
   @show.send_cat(sun.center(@show.time), :stroll)
 }
 
+// Sends her to the sun, and plays on until she's fully warm.
+pub fn Twins.bask(edit self) {
+  @stroll_to_sun()
+  while @show.cat.heat < full_heat { @pass_seconds(1) }
+}
+
+// Sends her to the hoop, and plays on until the second in which her nap begins.
+pub fn Twins.nap_under(edit self, hoop: Hoop) {
+  @stroll_to(hoop)
+  while @show.cat.posture() != :napping { @pass_seconds(1) }
+}
+
 pub fn Twins.fill(edit self, hoop: Hoop) {
   while not @show.troupe.act(hoop).is_full() {
-    @stroll_to_sun()
-    while @show.cat.heat < full_heat { @pass(1) }
-
+    @bask()
     @stroll_to(hoop)
-    while hoop.is_in_reach_of(@show.cat) and not @show.troupe.act(hoop).is_full() { @pass(1) }
+    while hoop.is_in_reach_of(@show.cat) and not @show.troupe.act(hoop).is_full() {
+      @pass_seconds(1)
+    }
   }
 }
 
 // From the next frame on, the canvas is so large that the smallest speck covers a whole pixel.
 pub fn Twins.enlarge(edit self) {
   @tab.resize(1280, 800, pixel_ratio: 2.0)
-  @scale = @tab.bounding_box(css("canvas")).width / lens.width
+  @scale = canvas_scale(@tab)
 }
 
 pub fn Twins.color_at(self, pixel: Pixel) -> TestColor {

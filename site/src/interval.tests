@@ -1,7 +1,8 @@
 // How the interval's poster fits the window. test/directions.py scrolls to its last direction.
 import test_tabs { BoundingBox, BrowserTab, css }
-import ./helpers { is_inside, open_show, resize, supported_windows }
+import ./helpers { open_show }
 import ./rules/season { Day }
+import ./windows { is_inside, resize, supported_windows }
 
 with test_tabs
 

@@ -1,10 +1,10 @@
 import test_tabs { BoundingBox, BrowserTab, becomes_true, css, open_tab, role, wait }
 import ./helpers {
-  Twins, chosen_day, is_inside, open_basking, open_playbill, open_show, resize, scene,
-  supported_windows,
+  Twins, chosen_day, open_basking, open_playbill, open_quick_show, open_show, press_on, scene,
 }
 import ./rules/hoops { Hoop }
 import ./rules/show { Show }
+import ./windows { is_inside, resize, shrink, supported_windows }
 
 with test_tabs
 
@@ -93,7 +93,7 @@ test "an interval with the mice in mid-floor changes nothing, and the day starts
   set_time_limit(6m)
   var twins = Twins(:grand_gala)
   tab = copy twins.tab
-  twins.pass(15)
+  twins.pass_seconds(15)
   expect tab.texts(role(:timer)) == ["9:37 am"]
   tab.press("p")
   wait(each(1s, 20s))
@@ -101,7 +101,7 @@ test "an interval with the mice in mid-floor changes nothing, and the day starts
 
   // This stroll fetches what the mice have swept.
   twins.stroll_to(:teacup)
-  twins.pass(12)
+  twins.pass_seconds(12)
   expect_twins_agree(twins)
 
   tab.press("p")
@@ -109,7 +109,7 @@ test "an interval with the mice in mid-floor changes nothing, and the day starts
   twins.show = Show(:grand_gala)
   expect tab.texts(role(:timer)) == ["9:00 am"]
   for seconds in [0, 15, 19] {
-    twins.pass(seconds)
+    twins.pass_seconds(seconds)
     expect_twins_agree(twins)
   }
 }
@@ -217,9 +217,9 @@ test "the interval's poster shows whole, on a phone too" {
   tab = open_show(each(Day.opening_day, Day.grand_gala))
   tab.press("p")
   for (width, height) in [(844, 390), (390, 800), (667, 375), (1280, 800)] {
-    tab.resize(width, height)
+    window = resize(tab, width, height)
     poster = tab.bounding_box(css("dialog"))
-    expect is_inside(poster, BoundingBox { x: 0.0, y: 0.0, width: F64(width), height: F64(height) })
+    expect is_inside(poster, window)
     for part in tab.bounding_boxes(css("dialog > *")) { expect is_inside(part, poster) }
   }
 }
@@ -234,16 +234,10 @@ fn idle_places(tab: BrowserTab) -> List<BoundingBox> {
     .filter(place => not controls.any(control => control.overlaps(place)))
 }
 
-fn press_on(tab: BrowserTab, place: BoundingBox, is_finger: Bool) {
+// The wait keeps it from being half of a double click.
+fn press_idly(tab: BrowserTab, place: BoundingBox, is_finger: Bool) {
   wait(500ms)
-  if is_finger {
-    tab.finger_down(css("main"), place.x, place.y)
-    tab.finger_up()
-  } else {
-    tab.point_at(css("main"), place.x, place.y)
-    tab.pointer_down()
-    tab.pointer_up()
-  }
+  press_on(tab, css("main"), place.x, place.y, is_finger)
 }
 
 test "the playbill hears Enter and the arrows after a press anywhere" {
@@ -252,10 +246,10 @@ test "the playbill hears Enter and the arrows after a press anywhere" {
   tab = open_playbill(:spring_cleaning)
   tab.set_frame_rate(2)
   for place in idle_places(tab) {
-    press_on(tab, place, is_finger)
+    press_idly(tab, place, is_finger)
     tab.press("left")
     expect chosen_day(tab) == :passing_clouds
-    press_on(tab, place, is_finger)
+    press_idly(tab, place, is_finger)
     tab.press("enter")
     tab.press("p")
     expect tab.texts(css("dialog .ribbon")) == ["Passing Clouds"]
@@ -265,11 +259,11 @@ test "the playbill hears Enter and the arrows after a press anywhere" {
 
 test "the curtain call hears Enter after a press anywhere" {
   set_time_limit(6m)
-  tab = Twins().tab
+  tab = open_quick_show()
   wait(244s)
   for place in idle_places(tab) {
     for is_finger in [false, true] {
-      press_on(tab, place, is_finger)
+      press_idly(tab, place, is_finger)
       expect tab.is_focused("Play this day again")
     }
   }
@@ -363,7 +357,7 @@ fn tour_of_posters(tab: BrowserTab, is_doubled: Bool) -> List<Text> {
 test "what follows an interval doesn't depend on how long it lasted" {
   set_time_limit(6m)
   tab = open_tab("/")
-  tab.resize(700, 400)
+  shrink(tab)
 
   // She's strolling, lying down, newly announced, and about to lose her bill.
   start = each(1s, 2s, 2500ms, 4500ms)

@@ -1,8 +1,7 @@
 import test_tabs { BrowserTab, css, role, wait }
-import ./helpers {
-  color_at, is_inside, open_basking, open_show, resize, scene, small_phones, supported_windows,
-}
+import ./helpers { color_at, open_basking, open_quick_show, open_show, scene }
 import ./rules/season { Day }
+import ./windows { is_inside, main_windows, resize, small_phones, supported_windows }
 
 with test_tabs
 
@@ -150,8 +149,7 @@ test "a ticket stays lit below its figure for as long as its hoop is cheered" {
 
 test "steered onto a ring's edge she's off her mark, and its number then fills the hoop" {
   set_time_limit(4m)
-  tab = open_show(frame_rate: 10)
-  tab.resize(700, 400)
+  tab = open_quick_show(frame_rate: 10)
   wait(6500ms)
   for (key, time) in [("left", 1200ms), ("down", 1900ms)] {
     tab.key_down(key)
@@ -176,8 +174,7 @@ test "Opening Day has no forecast" {
 
 test "the forecast, her warmth and the ringmaster follow a passing cloud" {
   set_time_limit(4m)
-  tab = open_show(:passing_clouds, frame_rate: 5)
-  tab.resize(700, 400)
+  tab = open_quick_show(:passing_clouds, frame_rate: 5)
   for (time, clock, next, warmth) in [
     (23600ms, "9:59 am", "Cloud at 10:00 am", "Warmth 100%"),
     (4400ms, "10:10 am", "Sun at 10:20 am", "Warmth 79%"),
@@ -193,8 +190,7 @@ test "the forecast, her warmth and the ringmaster follow a passing cloud" {
 test "the forecast stands beside the clock, and takes no room from the stage" {
   set_time_limit(4m)
   tab = open_show(frame_rate: 2)
-  windows = [(1280, 800), (844, 390), (390, 800)]
-  stages = windows.map(((width, height)) => {
+  stages = main_windows.map(((width, height)) => {
     tab.resize(width, height)
     tab.bounding_box(css(".proscenium"))
   })
@@ -207,7 +203,7 @@ test "the forecast stands beside the clock, and takes no room from the stage" {
   wait(13s)
   expect gala.is_visible("Too cool to reach the Chair-Back. Go and bask.")
   expect gala.texts(css(".forecast")) == ["Cloud at 10:00 am"]
-  for index, (width, height) in windows {
+  for index, (width, height) in main_windows {
     gala.resize(width, height)
     (clock, next) = (gala.bounding_box(css(".clock")), gala.bounding_box(css(".forecast")))
     expect 0.0 < next.x - clock.x - clock.width < 20.0 and (next.y - clock.y).abs() < 10.0

@@ -1,10 +1,11 @@
 // The season, played on the page: what each win records, opens and offers.
 import test_tabs { BrowserTab, css, open_tab, role, wait }
-import ./helpers { Twins, chosen_day, click_at, open_days }
+import ./helpers { Twins, chosen_day, click_at, open_days, open_quick_show }
 import ./rules/hoops { Hoop }
 import ./rules/playing { gala_cues }
 import ./rules/show { Show }
 import ./rules/sun
+import ./windows { shrink }
 
 with test_tabs
 
@@ -24,7 +25,7 @@ fn records_shown(tab: BrowserTab) -> List<Text> {
 
 test "losing Opening Day opens nothing, and winning it opens Passing Clouds" {
   set_time_limit(8m)
-  tab = Twins().tab
+  tab = open_quick_show()
   wait(244s)
   expect buttons(tab) == ["Play this day again", "Back to the playbill"]
   expect tab.is_focused("Play this day again")
@@ -44,7 +45,7 @@ test "losing Opening Day opens nothing, and winning it opens Passing Clouds" {
 test "a win is its own day's record from that moment, and a later win changes nothing" {
   set_time_limit(8m)
   tab = open_tab("/")
-  tab.resize(700, 400)
+  shrink(tab)
   tab.set_frame_rate(2)
   tab.store(:local, "scrapbook", `{"earliest_triumph":5280}`)
   tab.click("Raise the curtain")
@@ -68,7 +69,7 @@ test "a win is its own day's record from that moment, and a later win changes no
 
 test "after a win and a click on the kitchen, Enter still begins the next day" {
   set_time_limit(8m)
-  tab = Twins().tab
+  tab = open_quick_show()
   _ = win(tab, :opening_day)
   wait(4s)
   click_at(tab, 800.0, 800.0)
@@ -78,7 +79,7 @@ test "after a win and a click on the kitchen, Enter still begins the next day" {
 
 test "if the browser can't save, days still open for that visit" {
   set_time_limit(8m)
-  tab = Twins().tab
+  tab = open_quick_show()
   tab.set_storage_full(true)
   first = win(tab, :opening_day)
   wait(4s)
@@ -97,11 +98,11 @@ test "the Gala can be won with the keys, and ends the season" {
   var twins = Twins(:grand_gala)
   tab = copy twins.tab
   for (second, cue) in gala_cues {
-    twins.pass(second - twins.show.ticks / 60)
+    twins.pass_seconds(second - twins.show.ticks / 60)
     if cue is some(hoop) { twins.stroll_to(hoop) } else { twins.stroll_to_sun() }
   }
 
-  twins.pass(13)
+  twins.pass_seconds(13)
   expect tab.texts(css(".curtain-call h2, .curtain-call .ribbon"))
     == ["Immortal!", "The Grand Gala"]
   expect buttons(tab) == ["Play this day again", "Back to the playbill"]

@@ -1,16 +1,16 @@
 // Tickling, on the page. A second is two and a half minutes of the clock.
 import test_tabs { BrowserTab, css, open_tab, wait }
-import ./helpers { box_around, click_at, color_at, is_inside, open_show, point_at, scene }
+import ./helpers { box_around, click_at, color_at, open_quick_show, point_at, scene, tap_at }
 import ./picture/lens { Pixel }
 import ./rules/room { Spot }
 import ./rules/season { Day }
+import ./windows { is_inside, main_windows }
 
 with test_tabs
 
 // At five frames a second, a frame falls on each tick on which the clock shows a new minute.
 fn open_at(minutes: Int, day: Day = :opening_day) -> BrowserTab {
-  tab = open_show(day, frame_rate: 5)
-  tab.resize(700, 400)
+  tab = open_quick_show(day, frame_rate: 5)
   wait(400ms * minutes)
   tab
 }
@@ -76,43 +76,35 @@ test "T does nothing in the interval, even when she's ready to purr" {
   expect clock_and_warmth(tab) == "9:10 am, Warmth 26%"
 }
 
-const windows = [(1280, 800), (844, 390), (390, 800)]
-
 // She takes her first nap here. These are the middle of her body, and the floor a cat's length on.
 const first_bed = Spot { x: -364.5, z: 270.0 }
 const her_middle = lens.project(first_bed.raised(25.0))
 const beside_her = lens.on_floor(first_bed.plus(Spot { x: 130.0, z: 0.0 }))
 
-fn open_in_window(window: Int) -> BrowserTab {
+fn open_in_window(window: (Int, Int)) -> BrowserTab {
   tab = open_at(10)
-  tab.resize(windows[window].0, windows[window].1)
+  tab.resize(window.0, window.1)
   tab
-}
-
-fn tap(tab: BrowserTab, pixel: Pixel) {
-  scale = tab.bounding_box(css("canvas")).width / lens.width
-  tab.finger_down(css("canvas"), pixel.x * scale, pixel.y * scale)
-  tab.finger_up()
 }
 
 test "a tap or a double click on her is one purr, and a tap beside her sends her strolling" {
   set_time_limit(6m)
-  tab = open_in_window(each(0..3))
+  tab = open_in_window(each(main_windows))
   if each(false, true) {
     for _ in 0..2 { click_at(tab, her_middle.x, her_middle.y) }
   } else {
-    tap(tab, her_middle)
+    tap_at(tab, her_middle.x, her_middle.y)
   }
 
   expect clock_and_warmth(tab) == "9:10 am, Warmth 41%"
   expect scene(tab) == "The cat is napping in the sun."
-  tap(tab, beside_her)
+  tap_at(tab, beside_her.x, beside_her.y)
   expect scene(tab) == "The cat is strolling in the sun."
 }
 
 test "a drag that begins on her leads her away once it leaves her, and can then cross her" {
   set_time_limit(6m)
-  tab = open_in_window(each(0..3))
+  tab = open_in_window(each(main_windows))
   point_at(tab, her_middle.x, her_middle.y)
   tab.pointer_down()
   point_at(tab, her_middle.x + 60.0, her_middle.y)
@@ -151,8 +143,7 @@ test "a press on her while she settles still gets her up, and two make her run" 
 
 test "on a ring a press on her doesn't warm her or wake her, until the show has ended" {
   set_time_limit(6m)
-  tab = open_show(frame_rate: 2)
-  tab.resize(700, 400)
+  tab = open_quick_show()
   wait(10s)
   tab.press("2")
   wait(4s)
@@ -171,7 +162,7 @@ test "on a ring a press on her doesn't warm her or wake her, until the show has 
 
 test "a purr is lettered over her for a second, and a flick of the ear isn't" {
   set_time_limit(6m)
-  tab = open_in_window(each(0..3))
+  tab = open_in_window(each(main_windows))
   tab.set_reduced_motion(true)
   tab.press("t")
   expect tab.texts(css(".purr")) == ["Prrr!"]

@@ -1,8 +1,9 @@
 import test_tabs { BoundingBox, BrowserTab, css, wait }
-import ../helpers { Twins, box_around, is_inside, open_show, scene }
+import ../helpers { Twins, box_around, open_show, scene, tap_at }
 import ../rules/hoops { Hoop }
 import ../rules/playing { play_out }
 import ../rules/show { Show }
+import ../windows { is_inside, resize }
 
 test "every seated mote has a place of its own, on the rim and in the chandelier" {
   var show = Show()
@@ -42,10 +43,10 @@ fn is_drawn(twins: Twins, act: Act, offset: Point) -> Bool {
 test "a hoop that's filling shows each of its performers on its rim" with test_tabs {
   set_time_limit(4m)
   var twins = Twins()
-  twins.pass(10)
+  twins.pass_seconds(10)
   twins.stroll_to(:kettle)
   twins.enlarge()
-  while twins.show.troupe.act(:kettle).seated() < 20 { twins.pass(1) }
+  while twins.show.troupe.act(:kettle).seated() < 20 { twins.pass_seconds(1) }
 
   act = twins.show.troupe.act(:kettle)
   expect not act.is_full()
@@ -59,10 +60,10 @@ test "a triumph shows all 800 performers, in seven chandeliers" with test_tabs {
   var twins = Twins()
   for hoop in Hoop.all { twins.fill(hoop) }
 
-  twins.pass(4)
+  twins.pass_seconds(4)
   expect twins.tab.texts(css("h2")) == ["A Triumph!"]
   twins.enlarge()
-  twins.pass(1)
+  twins.pass_seconds(1)
   for act in twins.show.troupe.acts {
     performers = performers_in_view(act, twins.show.ticks)
     expect performers.size >= act.hoop.seats - 10
@@ -100,7 +101,7 @@ test "an upright phone shows all seven chandeliers at the curtain call" with tes
   opening = tab.bounding_box(css("canvas"))
   for hoop in Hoop.all { twins.fill(hoop) }
 
-  twins.pass(4)
+  twins.pass_seconds(4)
   expect tab.texts(css("h2")) == ["A Triumph!"]
   expect whole_chandeliers(tab) == 7
   expect_whole_finale(tab)
@@ -112,7 +113,7 @@ test "a win among the mice shows all seven chandeliers and all three buttons" wi
   var twins = Twins(:spring_cleaning)
   for hoop in Hoop.all.reversed() { twins.fill(hoop) }
 
-  twins.pass(4)
+  twins.pass_seconds(4)
   expect twins.tab.is_visible("House record: 1:36 pm")
   expect twins.tab.texts(css("button"))
     == ["On to The Grand Gala", "Play this day again", "Back to the playbill"]
@@ -134,9 +135,8 @@ fn expect_whole_finale(tab: BrowserTab) {
   for (width, height) in [
     (320, 568), (390, 800), (768, 1024), (844, 390), (900, 900), (1280, 800),
   ] {
-    tab.resize(width, height)
+    window = resize(tab, width, height)
     expect whole_chandeliers(tab) == 7
-    window = BoundingBox { x: 0.0, y: 0.0, width: F64(width), height: F64(height) }
     for part in tab.bounding_boxes(css(".proscenium, .curtain-call, .curtain-call > *, button")) {
       expect is_inside(part, window)
     }
@@ -157,8 +157,7 @@ fn expect_new_day(tab: BrowserTab, opening: BoundingBox) {
 
   wait(1s)
   (ring, scale) = (lens.on_floor(Hoop.kettle.mark()), opening.width / lens.width)
-  tab.finger_down(css("canvas"), ring.x * scale, ring.y * scale)
-  tab.finger_up()
+  tap_at(tab, ring.x, ring.y)
   wait(3s)
   expect scene(tab) == "The cat is napping under the Kettle hoop."
   expect tab.bounding_box(css("canvas")).x.is_near(195.0 - ring.x * scale, 1.0)

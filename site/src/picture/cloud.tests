@@ -35,9 +35,9 @@ test "under a cloud, only a faint outline marks the patch, and Bask goes there" 
   set_time_limit(4m)
   var twins = Twins(:passing_clouds)
   twins.stroll_to(:chair)
-  twins.pass(24)
+  twins.pass_seconds(24)
   twins.enlarge()
-  twins.pass(1)
+  twins.pass_seconds(1)
   for (across, forward) in [(0.5, 0.0), (1.0, 0.5), (0.8, 1.0), (0.0, 0.1)] {
     edge = sun.patch_spot(twins.show.time, across, forward)
     within = sun.patch_spot(twins.show.time, 0.1 + 0.8 * across, 0.1 + 0.8 * forward)
@@ -46,9 +46,9 @@ test "under a cloud, only a faint outline marks the patch, and Bask goes there" 
   }
 
   twins.stroll_to_sun()
-  twins.pass(3)
+  twins.pass_seconds(3)
   expect twins.tab.texts(css(".announcement h2")) == ["Cloud Nine"]
   expect scene(twins.tab) == "The cat is napping in the shade."
-  twins.pass(4)
+  twins.pass_seconds(4)
   expect scene(twins.tab) == "The cat is napping in the sun."
 }

@@ -7,9 +7,9 @@ test "the floor looks sunny just where it would warm the cat" with test_tabs {
 
   // She's out of the way here.
   twins.stroll_to(:kettle)
-  twins.pass(29)
+  twins.pass_seconds(29)
   twins.enlarge()
-  twins.pass(1)
+  twins.pass_seconds(1)
 
   // These are shares of the way across the patch, so they straddle each of its four edges.
   shares = [-0.03, 0.03, 0.5, 0.97, 1.03]

@@ -14,11 +14,11 @@ fn may_be_hidden(mote: Mote, cat: Cat) -> Bool {
 test "every loose mote is on the canvas at its own place, and is counted in the programme" {
   set_time_limit(4m)
   var twins = Twins()
-  twins.pass(10)
+  twins.pass_seconds(10)
   twins.stroll_to(:kettle)
-  twins.pass(11)
+  twins.pass_seconds(11)
   twins.enlarge()
-  twins.pass(1)
+  twins.pass_seconds(1)
 
   loose = twins.show.troupe.loose
   fallen = loose.count(mote => mote.at.y == 0.0)

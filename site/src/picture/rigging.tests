@@ -7,9 +7,9 @@ test "each hoop is drawn on the rim that motes must pass inside, over a ring on 
   var twins = Twins()
 
   // She passes in front of a ring on her way to the sun.
-  twins.pass(2)
+  twins.pass_seconds(2)
   twins.enlarge()
-  twins.pass(1)
+  twins.pass_seconds(1)
   for hoop in Hoop.all {
     // Its stripes are scarlet and gold, which both have more red than what's behind them.
     for rim in [Point { x: -44.0 }, Point { x: 44.0 }, Point { z: -44.0 }, Point { z: 44.0 }] {

@@ -47,9 +47,9 @@ test "the mice are on the canvas, wait out an interval, and are gone if the day 
     with test_tabs {
   set_time_limit(4m)
   var twins = Twins(:grand_gala)
-  twins.pass(14)
+  twins.pass_seconds(14)
   twins.enlarge()
-  twins.pass(1)
+  twins.pass_seconds(1)
   expect coats_behind(twins, 0.0) == 5
   twins.tab.press("p")
   wait(3s)
@@ -62,9 +62,9 @@ test "the mice are on the canvas, wait out an interval, and are gone if the day 
 test "every mote at the right wall is in view, even behind the high chair" with test_tabs {
   set_time_limit(4m)
   var twins = Twins(:spring_cleaning)
-  twins.pass(20)
+  twins.pass_seconds(20)
   twins.enlarge()
-  twins.pass(1)
+  twins.pass_seconds(1)
   swept = twins.show.troupe.loose.filter(mote => mote.at.x == 620.0)
   expect swept.size == 598
   for mote in swept { expect twins.is_pale_at(lens.project(mote.at)) }
@@ -78,9 +78,9 @@ fn colors_across(twins: Twins, z: F64) -> List<TestColor> {
 test "swept dust lies in broad, dull heaps, with the high chair standing in them" with test_tabs {
   set_time_limit(4m)
   var twins = Twins(:spring_cleaning)
-  twins.pass(20)
+  twins.pass_seconds(20)
   twins.enlarge()
-  twins.pass(1)
+  twins.pass_seconds(1)
   for z in [50.0, 120.0, 225.0, 490.0] {
     colors = colors_across(twins, z)
     expect colors.count(color => color.b >= 120) >= 10 and colors.all(color => color.g < 200)
