@@ -27,6 +27,17 @@ test "two quick clicks in one place make her run, but not two slow ones or two a
   expect scene(tab) == "The cat is napping under the Teacup hoop."
 }
 
+test "a right click gives no order, and one click with Shift makes her run" {
+  set_time_limit(4m)
+  tab = open_basking()
+  tab.right_click(css("canvas"))
+  expect scene(tab) == "The cat is napping in the sun."
+  tab.key_down("shift")
+  click_at(tab, 1000.0, 760.0)
+  expect scene(tab) == "The cat is running in the sun."
+  expect tab.texts(css(".remark")) == ["A stampede! The troupe scatters."]
+}
+
 test "she follows the pointer only while it's held down" {
   set_time_limit(4m)
   tab = open_basking()
@@ -63,6 +74,32 @@ test "she walks while an arrow is held, runs with Shift, and lies down when it's
   expect scene(tab) == "The cat is strolling in the shade."
   tab.key_up("right")
   wait(750ms)
+  expect scene(tab) == "The cat is napping in the shade."
+}
+
+// If a diagonal were faster, she'd overshoot the Saucepan's ring.
+test "two keys walk her along a diagonal, no faster than one" {
+  set_time_limit(4m)
+  tab = open_basking()
+  tab.key_down("w")
+  tab.key_down("d")
+  wait(1500ms)
+  tab.key_up("d")
+  wait(500ms)
+  tab.key_up("w")
+  wait(500ms)
+  expect scene(tab) == "The cat is napping under the Saucepan hoop."
+  expect tab.texts(css(".announcement h2, .sun small")) == ["The Copper Comet", "Warmth 93%"]
+}
+
+test "Ctrl stops her, though an arrow is still down" {
+  set_time_limit(4m)
+  tab = open_basking()
+  tab.key_down("right")
+  wait(2s)
+  expect scene(tab) == "The cat is strolling in the shade."
+  tab.key_down("ctrl")
+  wait(1s)
   expect scene(tab) == "The cat is napping in the shade."
 }
 

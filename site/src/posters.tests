@@ -1,6 +1,9 @@
-import test_tabs { BoundingBox, BrowserTab, becomes_true, css, open_tab, role, wait }
+import test_tabs {
+  BoundingBox, BrowserTab, becomes_true, css, open_blank_tab, open_tab, role, wait,
+}
 import ./helpers {
-  Twins, chosen_day, open_basking, open_playbill, open_quick_show, open_show, press_on, scene,
+  Twins, chosen_day, open_basking, open_days, open_playbill, open_quick_show, open_show, press_on,
+  scene,
 }
 import ./rules/hoops { Hoop }
 import ./rules/show { Show }
@@ -21,6 +24,25 @@ test "the understudy rehearses behind the playbill, and the real day starts afre
   tab.press("enter")
   expect tab.texts(role(:timer)) == ["9:00 am"]
   expect tab.texts(css(".census")) == ["1000 on the floor · 0 aloft · 0 in hoops"]
+}
+
+test "records that can't be read give a new season, whose rehearsal starts over at 50 seconds" {
+  set_time_limit(4m)
+  tab = open_blank_tab()
+  shrink(tab)
+  tab.store(:local, "scrapbook", "not a record")
+  tab.visit("/")
+  tab.set_frame_rate(2)
+  expect chosen_day(tab) == :opening_day and open_days(tab) == [:opening_day]
+  expect not tab.screen().contains("House record")
+  for (time, doing) in [
+    (49s, "napping under the Saucepan hoop"),
+    (2s, "strolling in the sun"),
+    (3s, "napping in the sun"),
+  ] {
+    wait(time)
+    expect scene(tab) == "The cat is {doing}."
+  }
 }
 
 test "the interval stops the day, however it's begun and ended" {

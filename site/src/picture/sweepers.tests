@@ -33,6 +33,33 @@ test "a win sends the mice off, brooms up, before the curtain call" {
   expect rank_in(show) is none
 }
 
+// Each mouse's pose, from the back of the room to the front.
+fn poses(show: Show) -> List<Pose> {
+  rank = rank_in(show) else panic("the mice aren't on stage")
+  List.filled_by(5, lane => {
+    pose_of(rank, lane, Spot { x: rank.x, z: 52.0 + 104.0 * F64(lane) }, show)
+  })
+}
+
+test "the mouse in her lane somersaults over her, and all five bow at the wall and leave" {
+  var show = Show(:spring_cleaning)
+  pass_ticks(edit show, 810)
+  expect poses(show).map(pose => pose.height.round()) == [0.0, 0.0, 150.0, 0.0, 0.0]
+  expect poses(show)[2].vault.is_near(0.5, 0.01)
+
+  pass_ticks(edit show, 1099 - show.ticks)
+  for is_deepest in [false, true, false] {
+    expect rank_in(show)?.x == 620.0
+    expect poses(show).all(pose => pose.bow > 0.99 and (pose.bow == 1.0) == is_deepest)
+    show.advance()
+  }
+
+  pass_ticks(edit show, 1157 - show.ticks)
+  expect rank_in(show) is not none
+  show.advance()
+  expect rank_in(show) is none
+}
+
 // How many lanes have a blue coat in them, behind brooms that are this far across the room.
 fn coats_behind(twins: Twins, x: F64) -> Int {
   [52.0, 156.0, 260.0, 364.0, 468.0].count(z => {
