@@ -46,3 +46,52 @@ body {
   text-transform: uppercase;
   clip-path: polygon(0 0, 100% 0, calc(100% - 0.8em) 50%, 100% 100%, 0 100%, 0.8em 50%);
 }
+
+/* These are what the playbill, the interval and the curtain call share. */
+.poster {
+  display: grid;
+  justify-items: center;
+  gap: 0.6em;
+  padding: 1.4em 1.6em;
+  border: 0.4em double var(--gold);
+  background:
+    radial-gradient(transparent, rgb(34 6 10 / 0.7)),
+    repeating-conic-gradient(at 50% 28%, #74121d 0 7.5deg, #5a0d17 0 15deg);
+  box-shadow: 0 0 0 0.3em var(--ink), 0 1em 3em rgb(0 0 0 / 0.6);
+  color: var(--cream);
+  line-height: 1.25;
+  text-align: center;
+}
+
+.poster > * { margin: 0 }
+
+.poster button {
+  height: auto;
+  padding: 0.55em 1.3em;
+  border: 1px solid var(--gold);
+  background: var(--ink);
+  color: var(--gold);
+  font-size: 1.1em;
+  font-weight: bold;
+}
+
+.poster button.primary {
+  background: var(--gold);
+  color: var(--ink);
+}
+
+.poster .starring { color: inherit; font-style: italic }
+
+.poster .catchword {
+  color: var(--gold);
+  font-weight: bold;
+  letter-spacing: 0.1em;
+  text-transform: uppercase;
+}
+
+.poster .choices {
+  display: flex;
+  flex-wrap: wrap;
+  justify-content: center;
+  gap: 0.6em;
+}

@@ -5,6 +5,7 @@ import ./commands
 import ./controls
 import ./game
 import ./posters
+import ./posters/interval { Interval }
 import ./programme { Programme }
 import ./stage { Stage }
 
@@ -36,7 +37,7 @@ view Page() {
       if game.phase == :performance { <Announcement/> }
     </div>
     if game.phase is :performance | :interval { <Programme/> }
-    if game.phase == :interval { <posters.Interval/> }
+    if game.phase == :interval { <Interval/> }
     if game.phase == :curtain_call { <posters.CurtainCall/> }
     <tooltips.Tooltips/>
   </main>

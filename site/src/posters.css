@@ -1,37 +1,3 @@
-.poster {
-  display: grid;
-  justify-items: center;
-  gap: 0.6em;
-  padding: 1.4em 1.6em;
-  border: 0.4em double var(--gold);
-  background:
-    radial-gradient(transparent, rgb(34 6 10 / 0.7)),
-    repeating-conic-gradient(at 50% 28%, #74121d 0 7.5deg, #5a0d17 0 15deg);
-  box-shadow: 0 0 0 0.3em var(--ink), 0 1em 3em rgb(0 0 0 / 0.6);
-  color: var(--cream);
-  line-height: 1.25;
-  text-align: center;
-}
-
-.poster > * { margin: 0 }
-
-button {
-  height: auto;
-  padding: 0.55em 1.3em;
-  border: 1px solid var(--gold);
-  background: var(--ink);
-  color: var(--gold);
-  font-size: 1.1em;
-  font-weight: bold;
-}
-
-button.primary {
-  background: var(--gold);
-  color: var(--ink);
-}
-
-.starring { color: inherit; font-style: italic }
-
 /* It stands to one side, so that the rehearsal can be seen beside it. */
 .playbill {
   position: absolute;
@@ -76,14 +42,7 @@ ol {
 }
 
 li { margin: 0 }
-
-li b, dt {
-  display: block;
-  color: var(--gold);
-  font-weight: bold;
-  letter-spacing: 0.1em;
-  text-transform: uppercase;
-}
+li b { display: block }
 
 .small-print { font-size: 0.9em }
 
@@ -120,69 +79,6 @@ li b, dt {
   .lead-in { margin: 0; font-size: 0.7em }
   .name { font-size: 1.4em }
   ol { padding-block: 0.4em }
-}
-
-/* In a small window the directions scroll, between the heading and the buttons. The type has a size
-   of its own, since a touch screen's is otherwise larger. */
-.interval {
-  grid-template-rows: repeat(3, auto) minmax(0, 1fr) auto;
-  width: min(42rem, 94vw);
-  max-width: none;
-  max-height: calc(100dvh - 1em);
-  border-radius: 0;
-  font-size: 0.875rem;
-}
-
-.interval h2 { font-size: min(7rem, 16vh) }
-.interval .ribbon { font-size: 1em }
-.interval button { min-height: 44px }
-.trouble { color: var(--gold) }
-
-dl {
-  display: grid;
-  grid-template-columns: max-content 1fr;
-  align-items: baseline;
-  gap: 0.5em 1em;
-  padding: 0.8em 0;
-  overflow-y: auto;
-  border-block: 1px solid var(--brass);
-  text-align: left;
-}
-
-dt { font-size: 0.85em }
-dd { margin: 0 }
-
-.choices {
-  display: flex;
-  flex-wrap: wrap;
-  justify-content: center;
-  gap: 0.6em;
-}
-
-/* On an upright phone, each direction runs on from its name. */
-@media (width < 500px) {
-  .interval { padding: 0.9em }
-  .interval h2 { font-size: min(5rem, 10vh) }
-  .interval button { padding-inline: 0.7em }
-  dl { display: block }
-  dt, dd { display: inline }
-  dt { margin-right: 0.7em }
-  dd:not(:last-child)::after { content: ""; display: block; height: 0.5em }
-}
-
-/* In a low window, the heading's three parts share a row. */
-@media (height < 500px), (width >= 660px) and (height < 600px) {
-  .interval {
-    grid-template: auto minmax(0, 1fr) auto / repeat(3, auto);
-    width: min(46rem, 94vw);
-    padding-block: 0.5em;
-    font-size: min(0.875rem, 1.85vw);
-  }
-
-  .interval > :not(dl) { align-self: center }
-  .interval h2 { font-size: 13vh }
-  .interval dl { row-gap: 0.15em; padding-block: 0.5em }
-  .interval dl, .interval .choices { grid-column: span 3 }
 }
 
 .curtain-call {

@@ -1,14 +1,10 @@
 // The posters that go up around the show.
-import widgets/dialog
-import ./commands
-import ./controls
 import ./day_list { DayList }
 import ./game
 import ./lettering { Lettering }
 import ./rules/season { Day }
 import ./rules/sun
 import ./scrapbook
-import ./words/days
 import ./words/notices
 
 // A press on anything but a control takes the focus to whatever is behind, where a poster can't
@@ -48,9 +44,9 @@ pub view Playbill() {
     <p class="name">"Madame Marmalade"</p>
     <p class="starring titles">"Empress of the Updraft · Duchess of the Warm Tile"</p>
     <ol>
-      <li><b>"Bask"</b>" in the sun to warm your fur and raise the dust."</li>
-      <li><b>"Stroll"</b>" and the troupe follows. Run, and it scatters."</li>
-      <li><b>"Nap"</b>" under a hoop, still warm. Fill all seven by sunset."</li>
+      <li><b class="catchword">"Bask"</b>" in the sun to warm your fur and raise the dust."</li>
+      <li><b class="catchword">"Stroll"</b>" and the troupe follows. Run, and it scatters."</li>
+      <li><b class="catchword">"Nap"</b>" under a hoop, still warm. Fill all seven by sunset."</li>
     </ol>
     <DayList chosen={@chosen} on.choose={@picked = value}/>
     <button class="primary" autofocus>"Raise the curtain"</button>
@@ -58,47 +54,6 @@ pub view Playbill() {
       "Once the curtain is up, click or tap where the cat should lie, or use the arrow keys."
     </p>
   </form>
-}
-
-const directions = [
-  ("Stroll", "Click, tap or drag on the floor. Or hold the arrow keys or WASD."),
-  ("Run", "Double-click or double-tap. Or hold Shift as you click or steer."),
-  ("Nap", "Just stop. She needs no encouragement."),
-  ("Tickle", "Tap her or press T as she naps in the sun. A purr is 15 points, once in 10 minutes."),
-  ("To a hoop", "Pick its ring or its ticket, or press 1 to 7."),
-  ("To the sun", "Pick the Bask ticket, or press B. Shift and B runs there."),
-  ("Warmth", "A ticket's figure is the warmth to lie down with. Shade costs five points a second."),
-  ("Interval", "Press P. M silences the band."),
-]
-
-// A key or a press in a dialog never reaches the page's own handlers.
-pub view Interval() {
-  <dialog.Dialog
-    class="poster interval"
-    aria-label="Interval"
-    on.close={game.resume()}
-    on.keydown={commands.key_down(event)}
-    on.pointerdown={controls.note_press(event)}
-  >
-    <h2><Lettering text="Interval"/></h2>
-    <p class="ribbon">{game.show.day.title}</p>
-    <p class="starring">"The sun has agreed to wait."</p>
-    <dl>
-      for (trouble, how) in days.troubles(game.show.day) key trouble {
-        <dt>{trouble}</dt>
-        <dd class="trouble">{how}</dd>
-      }
-      for (move, how) in directions key move {
-        <dt>{move}</dt>
-        <dd>{how}</dd>
-      }
-    </dl>
-    <div class="choices">
-      <button class="primary" autofocus on.click={game.resume()}>"On with the show"</button>
-      <button on.click={game.raise_curtain(game.show.day)}>"Start the day again"</button>
-      <button on.click={game.return_to_playbill()}>"Back to the playbill"</button>
-    </div>
-  </dialog.Dialog>
 }
 
 // This takes the programme's place, so that it hides none of the chandeliers.
