@@ -4,8 +4,10 @@ import ./announcement { Announcement }
 import ./commands
 import ./controls
 import ./game
-import ./posters
+import ./posters/curtain_call { CurtainCall }
+import ./posters/focus
 import ./posters/interval { Interval }
+import ./posters/playbill { Playbill }
 import ./programme { Programme }
 import ./stage { Stage }
 
@@ -26,19 +28,19 @@ view Page() {
   <main
     class="circus dark"
     tabindex="-1"
-    on.focus={posters.take_focus()}
+    on.focus={focus.hand_to_poster()}
     on.keydown={key_down(event)}
     on.keyup={controls.key_up(event)}
     on.pointerdown={controls.note_press(event)}
   >
     <div class="proscenium">
       <Stage/>
-      if game.phase == :rehearsal { <posters.Playbill/> }
+      if game.phase == :rehearsal { <Playbill/> }
       if game.phase == :performance { <Announcement/> }
     </div>
     if game.phase is :performance | :interval { <Programme/> }
     if game.phase == :interval { <Interval/> }
-    if game.phase == :curtain_call { <posters.CurtainCall/> }
+    if game.phase == :curtain_call { <CurtainCall/> }
     <tooltips.Tooltips/>
   </main>
 }

@@ -1,4 +1,4 @@
-import test_tabs { css, wait }
+import test_tabs { BrowserTab, css, open_tab, wait }
 import ./helpers { click_at, open_basking, point_at, scene }
 
 with test_tabs
@@ -116,4 +116,36 @@ test "opposite keys cancel out, and other keys don't interrupt a walk" {
   tab.press("x")
   wait(3s)
   expect scene(tab) == "The cat is napping under the Kettle hoop."
+}
+
+// What's behind each button depends on the window's size: the floor, a ticket or another button.
+test "a double click that puts up a poster or takes one down does just what a click does" {
+  set_time_limit(6m)
+  (width, height) = each((360, 640), (667, 375), (1920, 1000))
+  tab = open_tab("/")
+  tab.resize(width, height)
+  expect tour_of_posters(tab, true) == tour_of_posters(tab, false)
+}
+
+// What the page says a while after each button is pressed.
+fn tour_of_posters(tab: BrowserTab, is_doubled: Bool) -> List<Text> {
+  tab.reload()
+  tab.set_frame_rate(2)
+  pause = "Interval and help"
+  var screens = List<Text>()
+  for button in [
+    "Raise the curtain",
+    pause,
+    "On with the show",
+    pause,
+    "Start the day again",
+    pause,
+    "Back to the playbill",
+  ] {
+    if is_doubled { tab.double_click(button) } else { tab.click(button) }
+    wait(3s)
+    screens.push(tab.screen())
+  }
+
+  screens
 }

@@ -1,5 +1,5 @@
-// The sizes of window that the page's tests share.
-import test_tabs { BoundingBox, BrowserTab }
+// The sizes of window that the page's tests share, and what it means to fit one.
+import test_tabs { BoundingBox, BrowserTab, css }
 
 // A laptop, a phone on its side and a phone upright.
 pub const main_windows = [(1280, 800), (844, 390), (390, 800)]
@@ -28,4 +28,16 @@ pub fn shrink(tab: BrowserTab) { tab.resize(700, 400) }
 pub fn is_inside(inner: BoundingBox, outer: BoundingBox) -> Bool {
   outer.x <= inner.x <= outer.x + outer.width - inner.width
     and outer.y <= inner.y <= outer.y + outer.height - inner.height
+}
+
+// Nothing of a poster is off the screen, or outside its border.
+pub fn expect_poster_to_fit(tab: BrowserTab, windows: [(Int, Int)]) {
+  for (width, height) in windows {
+    window = resize(tab, width, height)
+    poster = tab.bounding_box(css(".poster"))
+    expect is_inside(poster, window)
+    for part in tab.bounding_boxes(css(".poster :is(svg, p, button)")) {
+      expect is_inside(part, poster)
+    }
+  }
 }

@@ -11,7 +11,7 @@
   translate: 0 -50%;
 }
 
-h1 { font-size: 6.8em }
+.playbill h1 { margin-block: 0.02em 0.06em; font-size: 6.8em }
 
 .lead-in {
   display: block;
@@ -21,7 +21,6 @@ h1 { font-size: 6.8em }
 
 .playbill .ribbon { font-size: 1em }
 .playbill button { justify-self: center }
-.playbill h1 { margin-block: 0.02em 0.06em }
 
 .name {
   color: var(--gold);
@@ -32,7 +31,7 @@ h1 { font-size: 6.8em }
   text-transform: uppercase;
 }
 
-ol {
+.playbill ol {
   display: grid;
   grid-template-columns: repeat(3, 1fr);
   gap: 1em;
@@ -41,8 +40,8 @@ ol {
   list-style: none;
 }
 
-li { margin: 0 }
-li b { display: block }
+.playbill li { margin: 0 }
+.playbill li b { display: block }
 
 .small-print { font-size: 0.9em }
 
@@ -57,7 +56,7 @@ li b { display: block }
     translate: -50% 0;
   }
 
-  h1 { font-size: 5.8em }
+  .playbill h1 { font-size: 5.8em }
   .name { font-size: 1.7em }
 }
 
@@ -78,34 +77,5 @@ li b { display: block }
   .playbill h1 { display: flex; align-items: center; gap: 0.2em; font-size: 3.8em }
   .lead-in { margin: 0; font-size: 0.7em }
   .name { font-size: 1.4em }
-  ol { padding-block: 0.4em }
-}
-
-.curtain-call {
-  display: flex;
-  flex-wrap: wrap;
-  align-items: center;
-  justify-content: center;
-  gap: 0.8em 2.2em;
-  padding: 0.9em;
-  font-size: clamp(0.7rem, min(2.3vh, 3.8vw), 1.3rem);
-}
-
-.curtain-call .choices { display: grid; flex: none; grid-template-columns: auto auto }
-.curtain-call h2 { font-size: 6em }
-.curtain-call p { margin: 0.2em 0 }
-.curtain-call .ribbon { display: inline-block; padding-block: 0.1em; font-size: 1em }
-.curtain-call button { padding-inline: 0.8em }
-.curtain-call button:first-child:nth-last-child(3) { grid-column: span 2 }
-
-/* On a wide screen it's all one row, which leaves the picture its height. */
-@media (aspect-ratio > 3 / 2) and (width > 760px) {
-  .curtain-call { flex-wrap: nowrap; column-gap: 1.6em }
-  .curtain-call h2 { flex: none }
-}
-
-.summary {
-  color: var(--gold);
-  font-size: 1.25em;
-  font-weight: bold;
+  .playbill ol { padding-block: 0.4em }
 }

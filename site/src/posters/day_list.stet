@@ -1,10 +1,10 @@
 // The playbill's list of days, from which one is chosen.
 import icons { Icon }
 import widgets/list_keys
-import ./rules/season { Day }
-import ./rules/sun
-import ./scrapbook
-import ./words/days
+import ../rules/season { Day }
+import ../rules/sun
+import ../scrapbook
+import ../words/days
 
 pub view DayList(chosen: Day, on.choose: Day) {
   <div class="days" role="radiogroup" aria-label="The day to play">

@@ -1,6 +1,6 @@
 import test_tabs { BrowserTab, css, open_tab, wait }
-import ./helpers { chosen_day, click_at, open_days, open_playbill, press_on }
-import ./windows { is_inside, main_windows, resize, shrink }
+import ../helpers { chosen_day, click_at, open_days, open_playbill, press_on }
+import ../windows { is_inside, main_windows, resize, shrink }
 
 with test_tabs
 
