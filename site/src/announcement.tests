@@ -59,13 +59,13 @@ test "the Colander's bill doesn't cover the cat" {
   wait(4500ms)
   for (width, height) in [(844, 390), (1280, 800)] {
     tab.resize(width, height)
-    expect not is_covered(tab, cat_box(tab, Hoop.colander.mark()))
+    expect not is_covered(tab, cat_box(tab, Hoop.colander.ring_middle()))
   }
 }
 
 // The hoop, and a cat at the back, the middle and the front of its ring.
 fn cat_and_hoop(tab: BrowserTab, hoop: Hoop) -> List<BoundingBox> {
-  [-52.0, 0.0, 52.0].map(z => cat_box(tab, hoop.mark().plus(Spot { x: 0.0, z })))
+  [-52.0, 0.0, 52.0].map(z => cat_box(tab, hoop.ring_middle().plus(Spot { x: 0.0, z })))
     + [box_around(tab, hoop.center(), 52.0, 20.0, 20.0)]
 }
 

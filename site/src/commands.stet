@@ -47,7 +47,7 @@ pub fn key_down(event: KeyEvent) {
     :bask(pace) => game.send_cat_to_sun(pace)
     :mute => band.toggle()
     :pause => if game.phase == :interval { game.resume() } else { game.pause() }
-    :perform(hoop) => game.send_cat(hoop.mark(), :stroll)
+    :perform(hoop) => game.send_cat(hoop.ring_middle(), :stroll)
     :tickle => game.tickle_cat()
   }
 }

@@ -132,7 +132,7 @@ pub fn Twins.pass_seconds(edit self, seconds: Int) {
 
 pub fn Twins.stroll_to(edit self, hoop: Hoop) {
   @tab.press("{hoop.number()}")
-  @show.send_cat(hoop.mark(), :stroll)
+  @show.send_cat(hoop.ring_middle(), :stroll)
 }
 
 pub fn Twins.stroll_to_sun(edit self) {

@@ -104,7 +104,7 @@ view HoopTicket(hoop: Hoop) {
     class.full={@is_full}
     class.in-reach={tickets.is_lit(hoop, game.show)}
     style.--filled="{@seated * 100 / hoop.seats}%"
-    on.click={game.send_cat(hoop.mark(), pace_of(event))}
+    on.click={game.send_cat(hoop.ring_middle(), pace_of(event))}
   >
     <span class="stub">"{hoop.number()}"</span>
     <b>{hoop.title}</b>

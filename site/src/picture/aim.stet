@@ -7,13 +7,14 @@ import ./lens { Pixel }
 import ./paint { Pen }
 import ./star
 
-// A press on a hoop, or on its mark, means the very middle of the mark.
+// A press on a hoop, or on its ring, means the very middle of the ring.
 pub fn spot_for(pixel: Pixel) -> Spot {
   Hoop.all
       .first_where(hoop => {
-        is_near(pixel, lens.project(hoop.center())) or is_near(pixel, lens.on_floor(hoop.mark()))
+        is_near(pixel, lens.project(hoop.center()))
+          or is_near(pixel, lens.on_floor(hoop.ring_middle()))
       })
-      ?.mark()
+      ?.ring_middle()
     else lens.floor_at(pixel)
 }
 
@@ -41,8 +42,8 @@ fn paw(pen: Pen, color: Str, swell: F64) {
   }
 }
 
-expect spot_for(Pixel { x: 830.0, y: 170.0 }) == Hoop.colander.mark()
-expect spot_for(Pixel { x: 220.0, y: 845.0 }) == Hoop.chair.mark()
+expect spot_for(Pixel { x: 830.0, y: 170.0 }) == Hoop.colander.ring_middle()
+expect spot_for(Pixel { x: 220.0, y: 845.0 }) == Hoop.chair.ring_middle()
 expect spot_for(Pixel { x: 800.0, y: 400.0 }) == Spot { x: 0.0, z: 0.0 }
 
 test "a press is on her body or her head, whichever way she faces, and not on her tail" {
@@ -66,5 +67,5 @@ test "a hoop that hangs in front of her is still the hoop" {
   cat = Cat(Spot { x: -600.0, z: 0.0 })
   (on_hoop, below_it) = (Pixel { x: 250.0, y: 590.0 }, Pixel { x: 250.0, y: 610.0 })
   expect star.covers(cat, on_hoop) and not is_on_cat(on_hoop, cat)
-  expect spot_for(on_hoop) == Hoop.chair.mark() and is_on_cat(below_it, cat)
+  expect spot_for(on_hoop) == Hoop.chair.ring_middle() and is_on_cat(below_it, cat)
 }

@@ -1,4 +1,4 @@
-// The hoops, the cords and chairs that they hang from, and their marks on the floor.
+// The hoops, the cords and chairs that they hang from, and their rings on the floor.
 import browser
 import math { tau }
 import ../rules/hoops { Hoop }
@@ -19,20 +19,21 @@ fn circle(center: Point, radius: F64) -> List<Pixel> {
 }
 
 // The ring where the cat should lie, with a plumb line up to its hoop.
-pub fn draw_mark(pen: Pen, act: Act) {
-  mark = lens.on_floor(act.hoop.mark())
+pub fn draw_ring(pen: Pen, act: Act) {
+  middle = lens.on_floor(act.hoop.ring_middle())
   paint.apart(pen, () => {
     pen.global_alpha = if act.is_full() { 0.35 } else { 0.9 }
-    paint.polygon(pen, circle(act.hoop.mark().raised(0.0), hoops.mark_radius))
+    paint.polygon(pen, circle(act.hoop.ring_middle().raised(0.0), hoops.ring_radius))
     pen.fill_style = paint.crimson
     pen.fill()
     paint.stroke(pen, gold, 3)
-    caption(pen, if act.is_full() { "★" } else { "{act.hoop.number()}" }, 30, mark.x, mark.y + 2.0)
+    label = if act.is_full() { "★" } else { "{act.hoop.number()}" }
+    caption(pen, label, 30, middle.x, middle.y + 2.0)
     if act.is_full() { return }
 
     pen.set_line_dash([1, 10])
     pen.begin_path()
-    dust.trace_line(pen, Pixel { x: mark.x, y: mark.y - 26.0 }, lens.project(act.hoop.center()))
+    dust.trace_line(pen, Pixel { x: middle.x, y: middle.y - 26.0 }, lens.project(act.hoop.center()))
     paint.stroke(pen, "rgb(246 194 68 / 0.3)", 1.5)
   })
 }

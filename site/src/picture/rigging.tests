@@ -17,7 +17,7 @@ test "each hoop is drawn on the rim that motes must pass inside, over a ring on 
     }
 
     for edge in [Spot { x: -52.0, z: 0.0 }, Spot { x: 52.0, z: 0.0 }] {
-      expect twins.color_at(lens.on_floor(hoop.mark().plus(edge))).g > 160
+      expect twins.color_at(lens.on_floor(hoop.ring_middle().plus(edge))).g > 160
     }
   }
 }

@@ -43,7 +43,7 @@ pub fn Scene.draw(self, show: Show) {
 
   @pen.draw_image(@backdrop.canvas, 0, 0, lens.width, lens.height)
   daylight.draw(@pen, show.day, show.time)
-  for act in show.troupe.acts { rigging.draw_mark(@pen, act) }
+  for act in show.troupe.acts { rigging.draw_ring(@pen, act) }
 
   dust.draw_fallen(@pen, show.troupe.loose)
   sweepers.draw_sweepings(@pen, show)

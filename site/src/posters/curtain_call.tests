@@ -75,7 +75,7 @@ fn expect_new_day(tab: BrowserTab, opening: BoundingBox) {
   expect tab.bounding_box(css("canvas")) == opening
 
   wait(1s)
-  (ring, scale) = (lens.on_floor(Hoop.kettle.mark()), opening.width / lens.width)
+  (ring, scale) = (lens.on_floor(Hoop.kettle.ring_middle()), opening.width / lens.width)
   tap_at(tab, ring.x, ring.y)
   wait(3s)
   expect scene(tab) == "The cat is napping under the Kettle hoop."

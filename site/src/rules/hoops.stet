@@ -1,4 +1,4 @@
-// The seven hoops. Each hangs level above a mark on the floor.
+// The seven hoops. Each hangs level above a ring on the floor.
 import ./air
 import ./cat { Cat, Heat, full_heat }
 import ./room { Point, Spot }
@@ -16,16 +16,16 @@ pub table Hoop | title: Str   | x: F64 | z: F64 | height: Int | seats: Int {
 }
 
 pub const radius = 44.0
-pub const mark_radius = 52.0
+pub const ring_radius = 52.0
 
 // The points of warmth that she can expect to lose while the motes climb.
 const cooling_allowance = 15
 
 pub fn Hoop.number(self) -> Int { Int(self) + 1 }
 
-pub fn Hoop.mark(self) -> Spot { Spot { x: @x, z: @z } }
+pub fn Hoop.ring_middle(self) -> Spot { Spot { x: @x, z: @z } }
 
-pub fn Hoop.center(self) -> Point { @mark().raised(F64(@height)) }
+pub fn Hoop.center(self) -> Point { @ring_middle().raised(F64(@height)) }
 
 // The least percentage of the cat's full heat whose column rises past the hoop.
 pub fn Hoop.warmth_to_reach(self) -> Int {
@@ -66,7 +66,7 @@ pub fn above(spot: Spot) -> Hoop? {
     every hoop: Hoop { not is_on_ring(spot, hoop) }
   }
 
-  Hoop.all.first_where(hoop => hoop.mark().distance_to(spot) < mark_radius)
+  Hoop.all.first_where(hoop => hoop.ring_middle().distance_to(spot) < ring_radius)
 }
 
 // What the claims mean by rising through a hoop: from under it to over it, and inside its rim. It
@@ -80,7 +80,7 @@ pub spec fn rises_through(hoop: Hoop, from: Point, to: Point) -> Bool {
 pub fn Hoop.is_threaded(self, from: Point, to: Point) -> Bool {
   claim result == rises_through(self, from, to)
 
-  from.y < F64(@height) <= to.y and to.below().distance_to(@mark()) < radius
+  from.y < F64(@height) <= to.y and to.below().distance_to(@ring_middle()) < radius
 }
 
 // The hoops are too far apart to compete for a mote.
@@ -100,7 +100,7 @@ pub proof fn no_mote_threads_two(from: Point, to: Point) {
 }
 
 pub proof fn every_hoop_is_in_the_shade(hoop: Hoop, day: Day, time: Time) {
-  claim not sun.shines_on(hoop.mark(), day, time)
+  claim not sun.shines_on(hoop.ring_middle(), day, time)
 }
 
 // A cold cat's paws send no mote above 160.

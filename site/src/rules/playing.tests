@@ -51,7 +51,7 @@ pub fn take_hoops(edit show: Show, order: [Hoop], glance: Int = 1) {
       show.send_cat(sun.center(show.time), :stroll)
       while is_wanting(show, hoop) and show.cat.heat < full_heat { pass_open(edit show, glance) }
 
-      show.send_cat(hoop.mark(), :stroll)
+      show.send_cat(hoop.ring_middle(), :stroll)
       while is_wanting(show, hoop) and hoop.is_in_reach_of(show.cat) {
         pass_open(edit show, glance)
       }
@@ -82,7 +82,7 @@ pub fn play_gala() -> Show {
   var show = Show(:grand_gala)
   for (second, hoop) in gala_cues {
     pass_ticks(edit show, second * 60 - show.ticks)
-    show.send_cat(hoop?.mark() else sun.center(show.time), :stroll)
+    show.send_cat(hoop?.ring_middle() else sun.center(show.time), :stroll)
   }
 
   pass_until_over(edit show)

@@ -20,7 +20,7 @@ test "basking raises a column, but fills no hoop" {
 test "warmth that's carried under a hoop fills that one alone, and it stays full" {
   var show = Show()
   pass_seconds(edit show, 9)
-  show.send_cat(Hoop.chair.mark(), :stroll)
+  show.send_cat(Hoop.chair.ring_middle(), :stroll)
   pass_seconds(edit show, 40)
   expect show.troupe.acts.map(act => act.seated()) == [80, 0, 0, 0, 0, 0, 0]
   expect show.troupe.census() == Census { fallen: 920, aloft: 0, seated: 80 }
@@ -28,7 +28,7 @@ test "warmth that's carried under a hoop fills that one alone, and it stays full
 
 test "a cold nap under a hoop seats nobody" {
   var show = Show()
-  show.send_cat(Hoop.chair.mark(), each(Pace.stroll, Pace.run))
+  show.send_cat(Hoop.chair.ring_middle(), each(Pace.stroll, Pace.run))
   pass_seconds(edit show, 15)
   expect show.troupe.census().seated == 0
 }
@@ -80,7 +80,7 @@ fn tour_of_hoops(day: Day) -> Show {
   var show = Show(day)
   for hoop in Hoop.all {
     pass_seconds(edit show, 10)
-    show.send_cat(hoop.mark(), :stroll)
+    show.send_cat(hoop.ring_middle(), :stroll)
     pass_seconds(edit show, 7)
     show.send_cat(sun.center(show.time), :run)
   }
@@ -107,7 +107,7 @@ test "the same orders give the other three days as they always have, mote for mo
 // The warmth that she'd lie down with, if she set out for the hoop now.
 fn warmth_on_arrival(show: Show, hoop: Hoop) -> Int {
   var scout = copy show.cat, time = show.time
-  scout.send(hoop.mark(), :stroll)
+  scout.send(hoop.ring_middle(), :stroll)
   while scout.posture() != :napping {
     time += 1
     scout.advance(:opening_day, time)
@@ -127,7 +127,7 @@ test "a cat who strolls from the sun, and lies down with just what a ticket asks
   while warmth_on_arrival(show, hoop) < hoop.warmth_needed() { show.advance() }
 
   expect warmth_on_arrival(show, hoop) == hoop.warmth_needed()
-  show.send_cat(hoop.mark(), :stroll)
+  show.send_cat(hoop.ring_middle(), :stroll)
   pass_seconds(edit show, 15)
   expect show.troupe.act(hoop).seated() > 0
 }

@@ -69,7 +69,7 @@ test "a tickle before she sets out makes up the Kettle's figure" {
   var show = Show()
   pass_until(edit show, "9:17 am")
   if is_tickled { expect tickle_at(edit show, "9:17 am") == ("purr", 68, 83) }
-  nap_at(edit show, Hoop.kettle.mark())
+  nap_at(edit show, Hoop.kettle.ring_middle())
   expect show.cat.warmth_percent() == warmth and billing.for_nap(show).headline == headline
   pass_until(edit show, "10:00 am")
   expect show.troupe.act(:kettle).seated() == seated
@@ -107,6 +107,6 @@ test "under a cloud she only flicks an ear, and she purrs once it has passed" {
 test "on a ring, which is in the shade, she only flicks an ear" {
   var show = Show()
   pass_until(edit show, "9:17 am")
-  nap_at(edit show, Hoop.kettle.mark())
+  nap_at(edit show, Hoop.kettle.ring_middle())
   expect tickle_at(edit show, "9:25 am") == ("flick", 55, 55)
 }

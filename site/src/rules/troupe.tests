@@ -36,7 +36,7 @@ test "on every tick of a day, each hoop seats all the motes that rise through it
 test "motes that rise through as she runs off take their seats" {
   var show = Show()
   pass_ticks(edit show, 600)
-  show.send_cat(Hoop.chair.mark(), :stroll)
+  show.send_cat(Hoop.chair.ring_middle(), :stroll)
   pass_ticks(edit show, 210)
   expect show.troupe.act(:chair).seated() == 17
   show.send_cat(sun.center(show.time), :run)

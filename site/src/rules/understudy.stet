@@ -40,7 +40,7 @@ fn Understudy.go_basking(edit self, edit show: Show) {
 }
 
 fn Understudy.go_perform(edit self, edit show: Show, hoop: Hoop) {
-  show.send_cat(hoop.mark(), :stroll)
+  show.send_cat(hoop.ring_middle(), :stroll)
   self = :performing(hoop)
 }
 
@@ -58,11 +58,11 @@ fn Understudy.set_out(edit self, edit show: Show) {
 // How much farther than the hoop a hot cat could stroll, and still have the warmth to perform.
 fn slack(start: Spot, hoop: Hoop) -> F64 {
   spare_percent = 100 - hoop.warmth_to_reach() - percent_to_perform
-  F64(spare_percent) * stroll_per_percent - start.distance_to(hoop.mark())
+  F64(spare_percent) * stroll_per_percent - start.distance_to(hoop.ring_middle())
 }
 
 fn best_detour(show: Show, hoop: Hoop) -> Spot? {
-  (start, goal) = (show.cat.at, hoop.mark())
+  (start, goal) = (show.cat.at, hoop.ring_middle())
   strays = show.troupe.loose
     .map(mote => mote.at.below())
     .filter(spot => min(spot.distance_to(start), spot.distance_to(goal)) > sweep_radius)

@@ -29,8 +29,8 @@ test "at any hour, a stroll from the sun brings enough heat to reach any hoop" {
   hoop = Hoop.all[each(0..7)]
   for start in 0..=13_200 by 600 {
     var cat = Cat(sun.center(start)), time = start
-    while cat.at != hoop.mark() or cat.posture() != :napping {
-      if cat.heat == full_heat { cat.send(hoop.mark(), :stroll) }
+    while cat.at != hoop.ring_middle() or cat.posture() != :napping {
+      if cat.heat == full_heat { cat.send(hoop.ring_middle(), :stroll) }
       time += 1
       cat.advance(:opening_day, time)
     }
@@ -46,7 +46,7 @@ test "a hoop that's left until the last minute and a half can still be filled" {
   pass_ticks(edit show, sun.sunset - 5400)
   while not show.troupe.act(hoop).is_full() {
     if show.cat.heat == full_heat {
-      show.send_cat(hoop.mark(), :stroll)
+      show.send_cat(hoop.ring_middle(), :stroll)
     } else if show.cat.errand is none
         and not show.is_cat_in_sun()
         and not hoop.is_in_reach_of(show.cat) {

@@ -20,17 +20,17 @@ fn headline_at(edit show: Show, spot: Spot) -> Text {
 
 test "the billing suits the nap" {
   var show = Show()
-  expect headline_at(edit show, Hoop.chair.mark()) == "The Tepid Terror"
+  expect headline_at(edit show, Hoop.chair.ring_middle()) == "The Tepid Terror"
   expect headline_at(edit show, Spot { x: -360.0, z: 270.0 }) == "The Living Furnace"
   pass_ticks(edit show, 420)
-  expect headline_at(edit show, Hoop.chair.mark()) == "The Bentwood Bound"
+  expect headline_at(edit show, Hoop.chair.ring_middle()) == "The Bentwood Bound"
   pass_ticks(edit show, 420)
   expect headline_at(edit show, Spot { x: 0.0, z: 500.0 }) == "Doze of Destiny"
-  expect headline_at(edit show, Hoop.chair.mark()) == "Encore!"
+  expect headline_at(edit show, Hoop.chair.ring_middle()) == "Encore!"
 }
 
 test "a bill comes from the same side, wherever on a ring she lies" {
-  for hoop in Hoop.all { expect (hoop.z - upstage_z).abs() > hoops.mark_radius }
+  for hoop in Hoop.all { expect (hoop.z - upstage_z).abs() > hoops.ring_radius }
 }
 
 test "off the rings, a nap that begins under a cloud gets a cloudy bill, in the patch or out of it" {
@@ -50,7 +50,7 @@ test "on a ring, a cloud changes only the warmth that she lies down with" {
   )
   var show = Show(day)
   pass_until(edit show, clock)
-  expect headline_at(edit show, hoop.mark()) == headline
+  expect headline_at(edit show, hoop.ring_middle()) == headline
   expect show.cat.warmth_percent() == warmth
   if hoop == :kettle {
     pass_until(edit show, "10:19 am")

@@ -11,7 +11,7 @@ test "every verdict can be set in type" {
 test "a nap that's taken after sunset isn't counted" {
   var show = Show()
   pass_ticks(edit show, sun.sunset - 60)
-  nap_at(edit show, Hoop.teacup.mark())
+  nap_at(edit show, Hoop.teacup.ring_middle())
   expect for_show(show).summary == "0 of 7 hoops filled by sunset, in 1 nap."
 }
 

@@ -7,7 +7,8 @@ import ../rules/sun
 // With fewer motes than this around her, a nap under a hoop is hardly worth taking.
 const thin_troupe = 12
 
-// Farther than this from the middle of a ring, her column may carry every mote past the hoop.
+// Her mark is the disc within this of a ring's middle. From farther out, her column may carry
+// every mote past the hoop.
 const mark_leeway = 25.0
 
 // What the claims mean by a good nap: she lay down with the ticket's figure.
@@ -82,7 +83,7 @@ fn under(hoop: Hoop, show: Show) -> Text {
 
   heat = if show.cat.posture() == :settling { show.cat.heat } else { show.cat.heat_at_nap }
   if not hoop.is_warm_enough(heat) { return too_cool(hoop) }
-  if show.cat.at.distance_to(hoop.mark()) <= mark_leeway { return cheer(hoop) }
+  if show.cat.at.distance_to(hoop.ring_middle()) <= mark_leeway { return cheer(hoop) }
   "Off her mark! Try the middle of the ring."
 }
 

@@ -23,14 +23,14 @@ test "the ringmaster talks a newcomer through their first hoop" {
     "Piping hot! Send her to a numbered ring.",
   ]
 
-  show.send_cat(Hoop.kettle.mark(), :stroll)
+  show.send_cat(Hoop.kettle.ring_middle(), :stroll)
   expect heard(edit show, 10)[1..]
     == ["Up they go, through the Kettle hoop!", "Bravo! The Kettle is full. Back to the sun!"]
 }
 
 test "the ringmaster says why a nap isn't working" {
   var show = Show()
-  show.send_cat(Hoop.chair.mark(), :stroll)
+  show.send_cat(Hoop.chair.ring_middle(), :stroll)
   expect heard(edit show, 3).last() == "Too cool to reach the Chair-Back. Go and bask."
   show.send_cat(Spot { x: 0.0, z: 500.0 }, :run)
   expect heard(edit show, 3).last() == "No warmth to be had here. Try a ring, or the sun."
@@ -45,14 +45,14 @@ test "a warm cat who has outrun her troupe is told to gather some dust" {
   pass_seconds(edit show, 10)
   show.send_cat(sun.center(show.time), :stroll)
   pass_seconds(edit show, 15)
-  show.send_cat(Hoop.high_chair.mark(), :run)
+  show.send_cat(Hoop.high_chair.ring_middle(), :run)
   expect heard(edit show, 3).has("Hardly an acrobat here! Stroll through some dust.")
 }
 
 test "a cat at the edge of a ring isn't told to try a ring" {
   var show = Show()
   pass_seconds(edit show, 10)
-  show.send_cat(Hoop.kettle.mark().plus(Spot { x: 48.0, z: 0.0 }), :stroll)
+  show.send_cat(Hoop.kettle.ring_middle().plus(Spot { x: 48.0, z: 0.0 }), :stroll)
   expect heard(edit show, 10)[1..] == [
     off_her_mark,
     "Up they go, through the Kettle hoop!",
@@ -64,7 +64,7 @@ test "a cat at the edge of a ring isn't told to try a ring" {
 fn kettle_nap(tick: Int) -> Show {
   var show = Show()
   pass_ticks(edit show, tick)
-  nap_at(edit show, Hoop.kettle.mark())
+  nap_at(edit show, Hoop.kettle.ring_middle())
   show
 }
 
@@ -118,7 +118,7 @@ test "a nap that begins a little short is cheered once a mote takes its seat" {
 test "while she settles he goes by her warmth, and thinks again if it falls below the figure" {
   var show = Show()
   pass_ticks(edit show, 432)
-  show.send_cat(Hoop.kettle.mark(), :stroll)
+  show.send_cat(Hoop.kettle.ring_middle(), :stroll)
   while show.cat.posture() != :settling { show.advance() }
 
   expect turning_points(edit show)[..2] == [
@@ -146,7 +146,7 @@ test "while she rests under a cloud, he says when it ends" {
 test "under a cloud he still talks of a stroll, and of the hoop whose ring she's on" {
   var show = Show(:passing_clouds)
   pass_until(edit show, "10:00 am")
-  show.send_cat(Hoop.kettle.mark(), :stroll)
+  show.send_cat(Hoop.kettle.ring_middle(), :stroll)
   expect heard(edit show, 7) == [
     "She strolls, and the troupe trails after her.",
     "Up they go, through the Kettle hoop!",
@@ -174,7 +174,9 @@ fn steered(tick: Int, holds: [(Spot, Int)]) -> Show {
   show
 }
 
-fn from_middle(show: Show, hoop: Hoop) -> Text { show.cat.at.distance_to(hoop.mark()).to_fixed(1) }
+fn from_middle(show: Show, hoop: Hoop) -> Text {
+  show.cat.at.distance_to(hoop.ring_middle()).to_fixed(1)
+}
 
 test "a warm nap at a ring's edge that seats nobody is called off her mark, and never cheered" {
   var show = steered(390, [(left, 72), (down, 114)])
@@ -195,7 +197,7 @@ test "a warm nap at a ring's edge that seats nobody is called off her mark, and 
 test "a step from there to the middle is cheered, and fills the hoop" {
   var show = steered(390, [(left, 72), (down, 114)])
   pass_until_nap(edit show)
-  nap_at(edit show, Hoop.chair.mark())
+  nap_at(edit show, Hoop.chair.ring_middle())
   expect show.cat.warmth_percent() == 51
   expect heard(edit show, 10) == [
     "Up they go, through the Chair-Back hoop!",
@@ -231,6 +233,6 @@ test "exactly 25 from the middle is still her mark" {
   (distance, said) = each((25.0, "Up they go, through the Kettle hoop!"), (25.01, off_her_mark))
   var show = Show()
   pass_seconds(edit show, 10)
-  show.send_cat(Hoop.kettle.mark().plus(Spot { x: distance, z: 0.0 }), :stroll)
+  show.send_cat(Hoop.kettle.ring_middle().plus(Spot { x: distance, z: 0.0 }), :stroll)
   expect heard(edit show, 10)[1] == said
 }
