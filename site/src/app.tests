@@ -76,15 +76,15 @@ test "the same day, carried on to the seventh hoop, ends in a triumph" {
   ]
 }
 
-fn is_open(tab: BrowserTab, hoop: Int) -> Bool { tab.count(css("#ticket-{hoop}:not(.full)")) == 1 }
+fn has_room(tab: BrowserTab, hoop: Int) -> Bool { tab.count(css("#ticket-{hoop}:not(.full)")) == 1 }
 
 // Plays as the page's own words suggest, going only by the tickets.
 fn fill(tab: BrowserTab, hoop: Int) {
-  while is_open(tab, hoop) {
+  while has_room(tab, hoop) {
     tab.press("b")
     expect becomes_true(20s, () => tab.texts(css(".sun small")) == ["Warmth 100%"])
     tab.press("{hoop}")
-    expect becomes_true(20s, () => tab.count(css("#ticket-{hoop}.in-reach:not(.full)")) == 0)
+    expect becomes_true(20s, () => tab.count(css("#ticket-{hoop}.lit:not(.full)")) == 0)
   }
 }
 

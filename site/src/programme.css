@@ -113,7 +113,7 @@ p { margin: 0 }
   font-weight: bold;
 }
 
-.sun, .in-reach {
+.sun, .lit {
   --paper: #a81824;
   border-color: var(--gold);
 }

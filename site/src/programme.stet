@@ -102,7 +102,7 @@ view HoopTicket(hoop: Hoop) {
     id="ticket-{hoop.number()}"
     class="plain ticket"
     class.full={@is_full}
-    class.in-reach={tickets.is_lit(hoop, game.show)}
+    class.lit={tickets.is_lit(hoop, game.show)}
     style.--filled="{@seated * 100 / hoop.seats}%"
     on.click={game.send_cat(hoop.ring_middle(), pace_of(event))}
   >

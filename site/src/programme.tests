@@ -9,7 +9,7 @@ fn tallies(tab: BrowserTab) -> List<Int> {
   tab.texts(css(".census b")).filter_map(text => text.to_int())
 }
 
-fn hoops_in_reach(tab: BrowserTab) -> List<Text> { tab.texts(css(".in-reach b")) }
+fn lit_tickets(tab: BrowserTab) -> List<Text> { tab.texts(css(".lit b")) }
 
 // A full column is 700 high, so a hoop at 230 needs a third of her heat, and 15 points for cooling.
 test "the tickets give each hoop's seats, and the warmth to lie down with" {
@@ -37,16 +37,16 @@ test "a ticket sends the cat to fill its hoop, which lights up and keeps its mot
   tab.click(css("#ticket-2"))
   wait(9500ms)
   expect tab.texts(css(".sun small")) == ["Warmth 55%"]
-  expect hoops_in_reach(tab) == ["Chair-Back", "High Chair"]
+  expect lit_tickets(tab) == ["Chair-Back", "High Chair"]
   wait(2500ms)
   expect tab.texts(css(".full")) == ["2 Kettle 100/100 ★ full"]
   expect tab.texts(css(".remark")) == ["Bravo! The Kettle is full. Back to the sun!"]
 
   // She has had eleven and a half seconds of shade, at five percent a second.
   expect tab.texts(css(".sun small")) == ["Warmth 42%"]
-  expect hoops_in_reach(tab).is_empty()
+  expect lit_tickets(tab).is_empty()
   wait(20s)
-  expect tallies(tab) == [900, 0, 100] and hoops_in_reach(tab).is_empty()
+  expect tallies(tab) == [900, 0, 100] and lit_tickets(tab).is_empty()
 
   // The wall above the Kettle hoop is brighter than the wall above the Teacup.
   expect color_at(tab, 401.0, 278.0).g > color_at(tab, 1199.0, 268.0).g + 15
@@ -127,7 +127,7 @@ test "a nap with too little warmth gets a dark ticket, a too-cool bill and no ch
   tab.press("2")
   wait(2s)
   expect tab.texts(css(".sun small")) == ["Warmth 56%"]
-  expect hoops_in_reach(tab) == ["Chair-Back", "High Chair"]
+  expect lit_tickets(tab) == ["Chair-Back", "High Chair"]
   expect tab.texts(css(".announcement h2")) == ["A Cold Open"]
   expect tab.texts(css(".remark")) == ["Too cool to reach the Kettle. Go and bask."]
 }
@@ -140,11 +140,11 @@ test "a ticket stays lit below its figure for as long as its hoop is cheered" {
   wait(5700ms)
   expect tab.texts(css(".remark, .sun small"))
     == ["Up they go, through the Kettle hoop!", "Warmth 53%"]
-  expect hoops_in_reach(tab) == ["Chair-Back", "Kettle"]
+  expect lit_tickets(tab) == ["Chair-Back", "Kettle"]
   wait(100ms)
   expect tab.texts(css(".remark, .sun small"))
     == ["Too cool to reach the Kettle. Go and bask.", "Warmth 52%"]
-  expect hoops_in_reach(tab) == ["Chair-Back"]
+  expect lit_tickets(tab) == ["Chair-Back"]
 }
 
 test "steered onto a ring's edge she's off her mark, and its number then fills the hoop" {

@@ -49,17 +49,19 @@ pub fn take_hoops(edit show: Show, order: [Hoop], glance: Int = 1) {
   for hoop in order {
     while is_wanting(show, hoop) {
       show.send_cat(sun.center(show.time), :stroll)
-      while is_wanting(show, hoop) and show.cat.heat < full_heat { pass_open(edit show, glance) }
+      while is_wanting(show, hoop) and show.cat.heat < full_heat {
+        pass_unless_over(edit show, glance)
+      }
 
       show.send_cat(hoop.ring_middle(), :stroll)
       while is_wanting(show, hoop) and hoop.is_in_reach_of(show.cat) {
-        pass_open(edit show, glance)
+        pass_unless_over(edit show, glance)
       }
     }
   }
 }
 
-fn pass_open(edit show: Show, ticks: Int) {
+fn pass_unless_over(edit show: Show, ticks: Int) {
   for _ in 0..ticks {
     if show.outcome() is none { show.advance() }
   }

@@ -165,10 +165,11 @@ pub fn Show.advance(edit self) {
     @troupe.acts[place].seated() >= (old @troupe).acts[place].seated()
   }
 
-  is_open = @outcome() is none
+  is_show_on = @outcome() is none
   @ticks += 1
-  if is_open { @time += 1 }
+  if is_show_on { @time += 1 }
   @cat.advance(@day, @time)
-  if is_open { @naps = @cat.naps }
-  @troupe.advance(@cat, @ticks, is_open, if is_open { mice.stroke(@day, @time) } else { none })
+  if is_show_on { @naps = @cat.naps }
+  stroke = if is_show_on { mice.stroke(@day, @time) } else { none }
+  @troupe.advance(@cat, @ticks, is_show_on, stroke)
 }

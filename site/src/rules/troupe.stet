@@ -120,16 +120,16 @@ pub spec fn seats_due(act: Act, motes: [Mote], cat: Cat, tick: Int) -> Int {
   min(act.arrivals.size + risen, act.hoop.seats)
 }
 
-// Moves every loose mote. While `is_open`, one that rises through a hoop takes a seat there.
-pub fn Troupe.advance(edit self, cat: Cat, tick: Int, is_open: Bool, stroke: Stroke?) {
-  claim if not is_open { identical(@acts, old @acts) }
+// Moves every loose mote. While the show is on, one that rises through a hoop takes a seat there.
+pub fn Troupe.advance(edit self, cat: Cat, tick: Int, is_show_on: Bool, stroke: Stroke?) {
+  claim if not is_show_on { identical(@acts, old @acts) }
 
   // No hoop ever loses a performer.
   claim @acts.size == old @acts.size
   claim every index in 0..@acts.size { @acts[index].seated() >= (old @acts)[index].seated() }
 
   // A hoop with room seats every mote that rises through it, whatever the cat is doing.
-  claim if is_open {
+  claim if is_show_on {
     every place in 0..7 {
       @acts[place].arrivals.size == seats_due((old @acts)[place], old @loose, cat, tick)
     }
@@ -151,7 +151,7 @@ pub fn Troupe.advance(edit self, cat: Cat, tick: Int, is_open: Bool, stroke: Str
       is_accounted_for((old @loose)[done], @loose[index..], cat, tick, stroke)
     }
 
-    invariant if is_open {
+    invariant if is_show_on {
       every place in 0..7 {
         @acts[place].arrivals.size
           == seats_due((old @acts)[place], (old @loose)[index..], cat, tick)
@@ -161,7 +161,7 @@ pub fn Troupe.advance(edit self, cat: Cat, tick: Int, is_open: Bool, stroke: Str
     from = copy @loose[index].at
     @loose[index].advance(cat, F64(tick) * tick_seconds, stroke)
     prove identical(@loose[index], moved((old @loose)[index], cat, tick, stroke))
-    if not is_open or @loose[index].is_fallen() { continue }
+    if not is_show_on or @loose[index].is_fallen() { continue }
 
     to = @loose[index].at
     proof hoops.no_mote_threads_two(from, to)

@@ -47,9 +47,9 @@ fn Understudy.go_perform(edit self, edit show: Show, hoop: Hoop) {
 // Takes the hoops from left to right, as the sun does, but skips any that are too far for now. It
 // goes by way of some dust if that's worth the walk.
 fn Understudy.set_out(edit self, edit show: Show) {
-  open = Hoop.all.filter(hoop => not show.troupe.act(hoop).is_full())
-  easiest = open.max_by(hoop => slack(show.cat.at, hoop)) else return
-  next = open.first_where(hoop => slack(show.cat.at, hoop) > 0.0) else easiest
+  unfilled = Hoop.all.filter(hoop => not show.troupe.act(hoop).is_full())
+  easiest = unfilled.max_by(hoop => slack(show.cat.at, hoop)) else return
+  next = unfilled.first_where(hoop => slack(show.cat.at, hoop) > 0.0) else easiest
   stop = best_detour(show, next) else return @go_perform(edit show, next)
   show.send_cat(stop, :stroll)
   self = :sweeping(next)
