@@ -5,7 +5,6 @@ import math { pi, tau }
 import ../rules/hoops
 import ../rules/room { Point, Spot }
 import ../rules/troupe { Act }
-import ./dust
 import ./lens { Pixel }
 import ./paint { Pen }
 
@@ -29,7 +28,7 @@ pub fn draw_light(pen: Pen, act: Act, tick: Int) {
 }
 
 pub fn draw_performers(pen: Pen, act: Act, tick: Int) {
-  claim dust.trace_dot.calls.size == act.seated()
+  claim paint.trace_dot.calls.size == act.seated()
 
   unfurled = unfurling(act, tick)
   places = List.filled_by(act.seated(), seat => {
@@ -68,12 +67,12 @@ fn in_chandelier(act: Act, seat: Int, tick: Int) -> Point {
 
 fn beads(pen: Pen, places: [Pixel], tick: Int) {
   paint.traced(pen, "#ffe49a", () => {
-    for place in places { dust.trace_dot(pen, place, 2.2) }
+    for place in places { paint.trace_dot(pen, place, 2.2) }
   })
 
   paint.traced(pen, "white", () => {
     for seat in 0..places.size by 3 {
-      dust.trace_glint(pen, places[seat], F64(tick) / 150.0 + F64(seat) * 0.618)
+      paint.trace_glint(pen, places[seat], F64(tick) / 150.0 + F64(seat) * 0.618)
     }
   })
 }

@@ -1,6 +1,5 @@
 // The loose motes, and the column of warm air that lifts them.
 import browser
-import math { tau }
 import ../rules/air
 import ../rules/cat { Cat }
 import ../rules/mote { Mote }
@@ -25,7 +24,7 @@ pub fn draw_aloft(pen: Pen, motes: [Mote], seconds: F64) {
   aloft = motes.filter(mote => not mote.is_fallen())
   pen.begin_path()
   for mote in aloft {
-    trace_line(
+    paint.trace_line(
       pen,
       lens.project(mote.at.plus(mote.velocity.times(-streak_seconds))),
       lens.project(mote.at),
@@ -38,7 +37,7 @@ pub fn draw_aloft(pen: Pen, motes: [Mote], seconds: F64) {
 
   paint.traced(pen, "white", () => {
     for mote in aloft {
-      trace_glint(pen, lens.project(mote.at), seconds * 0.5 + mote.flair.phase * 9.0)
+      paint.trace_glint(pen, lens.project(mote.at), seconds * 0.5 + mote.flair.phase * 9.0)
     }
   })
 }
@@ -48,26 +47,6 @@ pub fn speck(pen: Pen, mote: Mote) {
   at = lens.project(mote.at)
   size = (2.0 + 1.6 * mote.flair.spread) * at.scale
   pen.fill_rect(at.x - size / 2.0, at.y - size / 2.0, size, size)
-}
-
-pub fn trace_line(pen: Pen, from: Pixel, to: Pixel) {
-  pen.move_to(from.x, from.y)
-  pen.line_to(to.x, to.y)
-}
-
-pub fn trace_dot(pen: Pen, at: Pixel, radius: F64) {
-  pen.move_to(at.x + radius * at.scale, at.y)
-  pen.arc(at.x, at.y, radius * at.scale, 0, tau)
-}
-
-// A four-pointed star, which swells and fades once for each whole number that `cycle` passes.
-pub fn trace_glint(pen: Pen, at: Pixel, cycle: F64) {
-  size = 90.0 * ((cycle * tau).cos() - 0.9)
-  if size <= 0.0 { return }
-  pen.move_to(at.x, at.y - size)
-  for (x, y) in [(size, 0.0), (0.0, size), (-size, 0.0), (0.0, -size)] {
-    pen.quadratic_curve_to(at.x, at.y, at.x + x, at.y + y)
-  }
 }
 
 // Wisps rise just as far as the updraft does, so a player can see which hoops it would reach.

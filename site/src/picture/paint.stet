@@ -27,6 +27,18 @@ pub fn line(pen: Pen, color: Str, width: F64, path: Str) {
   pen.stroke(Path2D(path))
 }
 
+// A shape over a line of ink, which is `edge` wide and follows the same outline.
+pub fn outlined(pen: Pen, color: Str, edge: F64, outline: Str) {
+  line(pen, ink, edge, outline)
+  shape(pen, color, outline)
+}
+
+// A line over a line of ink, which is `edge` wider.
+pub fn outlined_line(pen: Pen, color: Str, width: F64, edge: F64, path: Str) {
+  line(pen, ink, width + edge, path)
+  line(pen, color, width, path)
+}
+
 // Strokes the path that has been traced so far.
 pub fn stroke(pen: Pen, color: Str, width: F64) {
   pen.stroke_style = color
@@ -40,6 +52,26 @@ pub fn traced(pen: Pen, color: Str, trace: fn()) {
   trace()
   pen.fill_style = color
   pen.fill()
+}
+
+pub fn trace_line(pen: Pen, from: Pixel, to: Pixel) {
+  pen.move_to(from.x, from.y)
+  pen.line_to(to.x, to.y)
+}
+
+pub fn trace_dot(pen: Pen, at: Pixel, radius: F64) {
+  pen.move_to(at.x + radius * at.scale, at.y)
+  pen.arc(at.x, at.y, radius * at.scale, 0, tau)
+}
+
+// A four-pointed star, which swells and fades once for each whole number that `cycle` passes.
+pub fn trace_glint(pen: Pen, at: Pixel, cycle: F64) {
+  size = 90.0 * ((cycle * tau).cos() - 0.9)
+  if size <= 0.0 { return }
+  pen.move_to(at.x, at.y - size)
+  for (x, y) in [(size, 0.0), (0.0, size), (-size, 0.0), (0.0, -size)] {
+    pen.quadratic_curve_to(at.x, at.y, at.x + x, at.y + y)
+  }
 }
 
 pub fn box(pen: Pen, color: Str, x: F64, y: F64, width: F64, height: F64, corner: F64 = 0.0) {

@@ -4,13 +4,14 @@ import math { tau }
 import ../rules/hoops { Hoop }
 import ../rules/room { Point, Spot }
 import ../rules/troupe { Act }
-import ./dust
 import ./lens { Pixel }
-import ./paint { Pen, brass, cream, gold, ink, line, scarlet }
+import ./paint { Pen, brass, cream, gold, ink, line, outlined_line, scarlet }
 
 pub const chairs_z = 470.0
 const chairs_x = 610.0
 const cord_length = 44.0
+const timber_width = 7.0
+const timber_edge = 4.0
 
 fn circle(center: Point, radius: F64) -> List<Pixel> {
   List.filled_by(32, step => {
@@ -33,7 +34,8 @@ pub fn draw_ring(pen: Pen, act: Act) {
 
     pen.set_line_dash([1, 10])
     pen.begin_path()
-    dust.trace_line(pen, Pixel { x: middle.x, y: middle.y - 26.0 }, lens.project(act.hoop.center()))
+    bob = Pixel { x: middle.x, y: middle.y - 26.0 }
+    paint.trace_line(pen, bob, lens.project(act.hoop.center()))
     paint.stroke(pen, "rgb(246 194 68 / 0.3)", 1.5)
   })
 }
@@ -85,18 +87,18 @@ pub fn draw_chairs(pen: Pen) {
 fn chair(pen: Pen, seat_height: F64) {
   pen.translate(0, -seat_height)
   rear = seat_height - 16.0
-  timber(pen, "#6d3115", "M-30 {rear}L-24 0C-62-170 54-170 20 0L26 {rear}M-27 56h50")
-  timber(pen, "#6d3115", "M-9 0C-28-124 22-124 6 0")
-  timber(pen, "#8c451d", "M-32 6L-40 {seat_height + 10.0}M34 6L42 {seat_height + 10.0}M-36 70h74")
+  for (color, timber) in [
+    ("#6d3115", "M-30 {rear}L-24 0C-62-170 54-170 20 0L26 {rear}M-27 56h50"),
+    ("#6d3115", "M-9 0C-28-124 22-124 6 0"),
+    ("#8c451d", "M-32 6L-40 {seat_height + 10.0}M34 6L42 {seat_height + 10.0}M-36 70h74"),
+  ] {
+    outlined_line(pen, color, timber_width, timber_edge, timber)
+  }
+
   paint.oval(pen, ink, 0, 3, 46, 18)
   paint.oval(pen, brass, 0, 3, 44, 16)
   paint.oval(pen, scarlet, 0, -1, 40, 13)
-  timber(pen, "#c98f4a", "M-14-108L104-192")
+  outlined_line(pen, "#c98f4a", timber_width, timber_edge, "M-14-108L104-192")
   line(pen, "#c98f4a", 17, "M100-189l12-9")
   line(pen, cream, 2, "M6-131l9 12m-4-15l9 12m-4-15l9 12")
-}
-
-fn timber(pen: Pen, color: Str, path: Str) {
-  line(pen, ink, 11, path)
-  line(pen, color, 7, path)
 }

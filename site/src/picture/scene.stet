@@ -39,7 +39,7 @@ pub fn Scene.is_wiped(self) -> Bool { @pen.line_cap != :round or @backdrop.line_
 pub fn Scene.draw(self, show: Show) {
   // No mote is lost from the picture: each loose one gets a speck, and each seated one a bead.
   claim dust.speck.calls.size == show.troupe.loose.size
-  claim dust.trace_dot.calls.size == show.troupe.acts.sum(act => act.seated())
+  claim paint.trace_dot.calls.size == show.troupe.acts.sum(act => act.seated())
 
   @pen.draw_image(@backdrop.canvas, 0, 0, lens.width, lens.height)
   daylight.draw(@pen, show.day, show.time)

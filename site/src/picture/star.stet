@@ -4,9 +4,11 @@ import math { pi, tau }
 import ../rules/cat { Cat }
 import ../rules/sun { Time }
 import ./lens { Pixel }
-import ./paint { Pen, blend, cream, disc, gold, ink, line, oval, scarlet, shape }
+import ./paint { Pen, blend, cream, disc, gold, ink, line, outlined, outlined_line, oval, scarlet, shape }
 
 const girth = 1.15
+const edge = 5.0
+const limb_width = 13.0
 const body = "M-50 2C-52-34-14-32 8-28C34-30 48-18 48 2C48 32-48 34-50 2z"
 const flick_seconds = 0.5
 const purr_seconds = 1.0
@@ -99,20 +101,10 @@ fn figure(pen: Pen, pose: Pose) {
   top_hat(pen, pose)
 }
 
-fn outlined(pen: Pen, color: Str, outline: Str) {
-  line(pen, ink, 5, outline)
-  shape(pen, color, outline)
-}
-
-fn limb(pen: Pen, color: Str, path: Str) {
-  line(pen, ink, 18, path)
-  line(pen, color, 13, path)
-}
-
 fn leg(pen: Pen, pose: Pose, color: Str, hip: F64, lag: F64, length: F64) {
   x = hip + pose.swing * (pose.gait + lag).sin() + 38.0 * pose.repose
   y = length - 2.0 - 0.5 * pose.swing * max((pose.gait + lag).cos(), 0.0)
-  limb(pen, color, "M{hip} 6Q{hip - 4.0} {y * 0.7} {x} {y}")
+  outlined_line(pen, color, limb_width, edge, "M{hip} 6Q{hip - 4.0} {y * 0.7} {x} {y}")
   oval(pen, cream, x + 1.0, y, 7.5, 6.5)
 }
 
@@ -122,18 +114,18 @@ fn tail(pen: Pen, pose: Pose) {
   bend = "{blend(-52.0, -98.0, droop)} {blend(-54.0, 30.0, droop)}"
   tip = "{blend(-74.0, -104.0, droop) + sway} {blend(-68.0, 0.0, droop) - sway * droop}"
   path = "M-42-4C-80 {blend(-12.0, 18.0, droop)} {bend} {tip}"
-  limb(pen, pose.fur, path)
+  outlined_line(pen, pose.fur, limb_width, edge, path)
   paint.apart(pen, () => {
     pen.line_cap = :butt
     pen.set_line_dash([6, 10])
-    line(pen, pose.stripes, 13, path)
+    line(pen, pose.stripes, limb_width, path)
   })
 }
 
 fn torso(pen: Pen, pose: Pose) {
   breath = 0.04 * (pose.seconds * 2.0).sin()
   pen.scale(1.0 + 0.1 * pose.repose, 1.0 + breath * pose.repose)
-  outlined(pen, pose.fur, body)
+  outlined(pen, pose.fur, edge, body)
   line(pen, pose.stripes, 6, "M-35-18q7 6 6 16M-20-26q8 10 5 24M-3-26q7 9 4 21M13-25q5 6 3 14")
 }
 
@@ -150,7 +142,7 @@ fn ruff(pen: Pen) {
 fn head(pen: Pen, pose: Pose) {
   (x, y) = (16.0 * pose.flick, 14.0 * pose.flick)
   outline = "M-25-4L-26-35L-9-21Q0-23 9-21L{26.0 + x} {y - 35.0}L25-4C34 28-34 28-25-4z"
-  outlined(pen, pose.fur, outline)
+  outlined(pen, pose.fur, edge, outline)
   shape(pen, "#e8807a", "M-22-28l9 8-8 6zM{22.0 + 0.8 * x} {0.7 * y - 28.0}L13-20l8 6z")
   if pose.flick > 0.4 { line(pen, cream, 2, "M32-39q10 2 15 10M38-45q9 2 14 9") }
 }
@@ -171,6 +163,6 @@ fn face(pen: Pen, pose: Pose) {
 // It slips over one ear as she dozes off.
 fn top_hat(pen: Pen, pose: Pose) {
   pen.rotate(-0.08 - 0.4 * pose.repose)
-  outlined(pen, scarlet, "M-15-23v-2h6l-2-22h22l-2 22h6v2z")
+  outlined(pen, scarlet, edge, "M-15-23v-2h6l-2-22h22l-2 22h6v2z")
   shape(pen, gold, "M-9-26l-.5-6h19l-.5 6z")
 }

@@ -9,7 +9,9 @@ import ../rules/show { Show }
 import ./curtains
 import ./heaps
 import ./lens
-import ./paint { Pen, blend, brass, cream, disc, gold, ink, line, oval, scarlet, shape }
+import ./paint {
+  Pen, blend, brass, cream, disc, gold, ink, line, outlined, outlined_line, oval, scarlet,
+}
 
 const rank_size = 5
 const lane_depth = room.depth / F64(rank_size)
@@ -24,6 +26,7 @@ const bow_ticks = 40
 // A mouse stands this far behind the head of its broom.
 const broom_reach = 53.0
 
+const edge = 3.0
 const livery = "#2f6fb5"
 const pink = "#e8807a"
 
@@ -111,7 +114,7 @@ fn mouse(pen: Pen, pose: Pose) {
 
   line(pen, pink, 2.5, "M-9-13C-30-6-36-18-30 {-28.0 + 3.0 * step}s-2-12-7-9")
   for stride in [-7.0 * step, 7.0 * step] {
-    outlined_line(pen, cream, 4, "M0-13L{stride}-3")
+    outlined_line(pen, cream, 4, edge, "M0-13L{stride}-3")
     oval(pen, pink, stride + 3.0, -2, 5.5, 2.5)
   }
 
@@ -125,25 +128,15 @@ fn mouse(pen: Pen, pose: Pose) {
   })
 }
 
-fn outlined(pen: Pen, color: Str, outline: Str) {
-  line(pen, ink, 3, outline)
-  shape(pen, color, outline)
-}
-
-fn outlined_line(pen: Pen, color: Str, width: F64, path: Str) {
-  line(pen, ink, width + 3.0, path)
-  line(pen, color, width, path)
-}
-
 fn coat(pen: Pen) {
-  outlined(pen, livery, "M-6-23C-13-14-11-2-18 7L-3 2H9C14-4 12-18 7-23z")
+  outlined(pen, livery, edge, "M-6-23C-13-14-11-2-18 7L-3 2H9C14-4 12-18 7-23z")
   line(pen, gold, 2, "M-16 6L-3 1H8M-6-21h6")
   for button in [-16.0, -10.5, -5.0] { disc(pen, gold, 7.5, button, 1.7) }
 }
 
 fn head(pen: Pen, pose: Pose) {
   fur = ["#cfc4c0", "#f4ead8", "#c29a70"][pose.lane % 3]
-  outlined(pen, fur, "M-9-2C-8-12 6-11 21 1C10 10-9 10-9-2z")
+  outlined(pen, fur, edge, "M-9-2C-8-12 6-11 21 1C10 10-9 10-9-2z")
   for (color, radius) in [(ink, 9.5), (fur, 8.0), (pink, 5.0)] { disc(pen, color, -9, -8, radius) }
 
   disc(pen, pink, 21, 1, 2.6)
@@ -153,8 +146,11 @@ fn head(pen: Pen, pose: Pose) {
   // Each doffs its pillbox as it bows, and the sergeant's has a plume.
   pen.translate(3.0 + 8.0 * pose.bow, -8.0 - 9.0 * pose.bow)
   pen.rotate(0.2)
-  if pose.lane == 0 { outlined(pen, cream, "M0-8C-9-14-6-26 4-27C2-20 6-14 0-8z") }
-  outlined(pen, scarlet, "M-5 0v-9h11v9z")
+  if pose.lane == 0 {
+    outlined(pen, cream, edge, "M0-8C-9-14-6-26 4-27C2-20 6-14 0-8z")
+  }
+
+  outlined(pen, scarlet, edge, "M-5 0v-9h11v9z")
   line(pen, gold, 2, "M-4.5-2h10")
 }
 
@@ -162,8 +158,8 @@ fn head(pen: Pen, pose: Pose) {
 fn broom(pen: Pen, pose: Pose) {
   pen.translate(15.0 + 2.0 * pose.gait.cos(), -25)
   pen.rotate(blend(0.5, -1.35, pose.raised) + 0.06 * pose.gait.sin())
-  outlined_line(pen, "#c98f4a", 2.5, "M-16 0H28")
-  outlined(pen, gold, "M26-4L41-15Q47 0 46 16L26 4z")
+  outlined_line(pen, "#c98f4a", 2.5, edge, "M-16 0H28")
+  outlined(pen, gold, edge, "M26-4L41-15Q47 0 46 16L26 4z")
   line(pen, brass, 1, "M30-3l11-6M30 0h14M30 3l13 8")
   line(pen, scarlet, 3, "M27-4v8")
   disc(pen, pink, 0, 0, 3.2)
