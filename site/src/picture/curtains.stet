@@ -1,6 +1,6 @@
 // The scarlet drapes that make the kitchen a stage.
 import browser
-import ./lens
+import ./lens { Pixel }
 import ./paint { Pen, crimson, disc, gold, line, scarlet, shape }
 
 const drape = "M0 0H150C146 200 110 380 34 470C54 600 58 760 50 900H0z"
@@ -10,8 +10,15 @@ const lower_folds = "M22 486C36 620 36 760 32 900M8 486C14 620 14 760 10 900"
 // This runs down the left drape's hem and up the right one's.
 const opening = "M150 0C146 200 110 380 34 470C54 600 58 760 50 900H1550C1542 760 1546 600 1566 470C1490 380 1454 200 1450 0z"
 
-// Whatever is drawn next passes behind the drapes.
-pub fn clip_to_stage(pen: Pen) { pen.clip(Path2D(opening)) }
+// Down by the floor, the hems are at least this far from the middle of the picture.
+const clear_half_width = 745.0
+
+// Makes what's drawn next pass behind the drapes. It stands at this pixel, and reaches this far to
+// either side at that pixel's scale. Clipping is slow, so a thing that's clear of them is spared it.
+pub fn clip_if_near(pen: Pen, at: Pixel, reach: F64) {
+  extent = (at.x - lens.width / 2.0).abs() + reach * at.scale
+  if extent > clear_half_width { pen.clip(Path2D(opening)) }
+}
 
 pub fn draw(pen: Pen) {
   side(pen)

@@ -1,9 +1,12 @@
-// Swept motes all lie on one line, where hundreds would look like a rod. So they're painted as a
-// row of heaps, each as large as its share of them.
+// The dust that the mice have swept, which is at their brooms or at the right wall. It all lies on
+// one line, where hundreds of motes would look like a rod. So they're painted as a row of heaps,
+// each as large as its share of them, over the specks that every fallen mote gets.
 import browser
 import math { tau }
+import ../rules/mice
 import ../rules/mote { Mote }
 import ../rules/room { Spot }
+import ../rules/show { Show }
 import ./curtains
 import ./lens
 import ./paint { Pen }
@@ -25,11 +28,28 @@ const mound = "M-1 .08C-.8-.1-.62-.14-.48-.3C-.3-.58 .05-.62 .26-.38C.4-.24 .5-.
 // A heap fades to this at its foot.
 const dim_dust = "rgb(172 144 122)"
 
+// Its shadow is the widest part of it, at this many times its radius.
+const shadow_spread = 1.3
+
+const wall_x = room.half_width
+
+pub fn draw(pen: Pen, show: Show) {
+  if not show.day.has_mice { return }
+  draw_row(pen, show.troupe.loose, wall_x)
+
+  // The last stroke of a crossing ends at the wall, whose row is already drawn.
+  stroke = mice.stroke(show.day, show.time) else return
+  if stroke.to < wall_x { draw_row(pen, show.troupe.loose, stroke.to) }
+}
+
+// It's safe to compare exactly, since nothing is rounded on the way. `Mote.advance` gives a swept
+// mote the stroke's own `to`, the last stroke's is just the wall's x, and a fallen mote keeps its x
+// until it's stirred. All three are claimed. A mote that's only near the line stays a speck.
 fn swept_to(x: F64, motes: [Mote]) -> List<Mote> {
   motes.filter(mote => mote.is_fallen() and mote.at.x == x)
 }
 
-pub fn draw(pen: Pen, motes: [Mote], x: F64) {
+fn draw_row(pen: Pen, motes: [Mote], x: F64) {
   swept = swept_to(x, motes)
   for index, (from, to, lean) in plots {
     share = swept.filter(mote => from <= mote.at.z < to)
@@ -40,8 +60,7 @@ pub fn draw(pen: Pen, motes: [Mote], x: F64) {
     // It stands a little in front of its motes, so that it rises over them.
     at = lens.on_floor(Spot { x: x + lean * radius, z: z + 0.25 * radius })
     paint.apart(pen, () => {
-      // Clipping is slow, and only a heap at the very front reaches a curtain.
-      if (at.x - 800.0).abs() + 1.3 * radius * at.scale > 745.0 { curtains.clip_to_stage(pen) }
+      curtains.clip_if_near(pen, at, shadow_spread * radius)
       paint.at(pen, at, () => heap(pen, share, radius, index % 2 == 1))
     })
   }
@@ -50,7 +69,7 @@ pub fn draw(pen: Pen, motes: [Mote], x: F64) {
 fn heap(pen: Pen, motes: [Mote], radius: F64, is_mirrored: Bool) {
   paint.apart(pen, () => {
     pen.scale(radius, 0.42 * radius)
-    paint.glow(pen, "16 2 4", 1, 0, 0.5, 1.3)
+    paint.glow(pen, "16 2 4", 1, 0, 0.5, shadow_spread)
   })
 
   // Each coat is a little smaller than the last, and lets it show through, which blurs the edge.
@@ -74,11 +93,12 @@ fn heap(pen: Pen, motes: [Mote], radius: F64, is_mirrored: Bool) {
 
 // The high chair stands in the heaps at the wall. Each mote that it would hide shows as a grain on
 // its legs, in an ink that changes nothing paler than itself.
-pub fn draw_through_chair(pen: Pen, motes: [Mote]) {
+pub fn draw_through_chair(pen: Pen, show: Show) {
+  if not show.day.has_mice { return }
   paint.apart(pen, () => {
     pen.global_composite_operation = :lighten
     paint.traced(pen, dim_dust, () => {
-      for mote in swept_to(room.half_width, motes) {
+      for mote in swept_to(wall_x, show.troupe.loose) {
         at = lens.project(mote.at)
         pen.rect(at.x - 1.0, at.y - 1.0, 2, 2)
 

@@ -46,7 +46,7 @@ pub fn Scene.draw(self, show: Show) {
   for act in show.troupe.acts { rigging.draw_ring(@pen, act) }
 
   dust.draw_fallen(@pen, show.troupe.loose)
-  sweepers.draw_sweepings(@pen, show)
+  heaps.draw(@pen, show)
   if show.cat.errand is some(errand) { aim.draw(@pen, errand) }
   dust.draw_updraft(@pen, show.cat, show.seconds())
   draw_figures(@pen, show)
@@ -62,17 +62,20 @@ pub fn Scene.draw(self, show: Show) {
 
 // The cat and the chairs, in order of depth, with the mice behind, between and in front of them.
 fn draw_figures(pen: Pen, show: Show) {
-  (far, near) = (min(show.cat.at.z, rigging.chairs_z), max(show.cat.at.z, rigging.chairs_z))
-  is_cat_in_front = show.cat.at.z >= rigging.chairs_z
-  sweepers.draw(pen, show, 0, far)
-  if is_cat_in_front { draw_chairs(pen, show) } else { star.draw(pen, show.cat, show.seconds()) }
-  sweepers.draw(pen, show, far, near)
-  if is_cat_in_front { star.draw(pen, show.cat, show.seconds()) } else { draw_chairs(pen, show) }
-  sweepers.draw(pen, show, near, room.depth)
-}
+  (cat_z, chairs_z) = (show.cat.at.z, rigging.chairs_z)
+  is_cat_in_front = cat_z >= chairs_z
+  sweepers.draw(pen, show, 0, min(cat_z, chairs_z))
+  if not is_cat_in_front {
+    star.draw(pen, show.cat, show.seconds())
+    sweepers.draw(pen, show, cat_z, chairs_z)
+  }
 
-// The high chair stands against the right wall, and mustn't hide the dust that's left there.
-fn draw_chairs(pen: Pen, show: Show) {
   rigging.draw_chairs(pen)
-  if show.day.has_mice { heaps.draw_through_chair(pen, show.troupe.loose) }
+  heaps.draw_through_chair(pen, show)
+  if is_cat_in_front {
+    sweepers.draw(pen, show, chairs_z, cat_z)
+    star.draw(pen, show.cat, show.seconds())
+  }
+
+  sweepers.draw(pen, show, max(cat_z, chairs_z), room.depth)
 }

@@ -7,7 +7,6 @@ import ../rules/mice { crossing_ticks }
 import ../rules/room { Spot }
 import ../rules/show { Show }
 import ./curtains
-import ./heaps
 import ./lens
 import ./paint {
   Pen, blend, brass, cream, disc, gold, ink, line, outlined, outlined_line, oval, scarlet,
@@ -25,6 +24,9 @@ const bow_ticks = 40
 
 // A mouse stands this far behind the head of its broom.
 const broom_reach = 53.0
+
+// No part of it is farther from there than this, not even its tail as it bows.
+const mouse_reach = 120.75
 
 const edge = 3.0
 const livery = "#2f6fb5"
@@ -54,21 +56,16 @@ fn on_duty(ticks: Int) -> Rank? {
   Rank { x, raised, bow: (pi * F64(bowed) / F64(bow_ticks)).sin() }
 }
 
-// The dust that they've left at the wall, and that their brooms are pushing.
-pub fn draw_sweepings(pen: Pen, show: Show) {
-  if show.day.has_mice { heaps.draw(pen, show.troupe.loose, room.half_width) }
-  stroke = mice.stroke(show.day, show.time) else return
-  if stroke.to < room.half_width { heaps.draw(pen, show.troupe.loose, stroke.to) }
-}
+fn place_in(rank: Rank, lane: Int) -> Spot { Spot { x: rank.x, z: (F64(lane) + 0.5) * lane_depth } }
 
 // Draws those whose lanes are between two depths, so that the cat and the chairs can go among them.
 pub fn draw(pen: Pen, show: Show, from_z: F64, to_z: F64) {
   rank = rank_in(show) else return
   paint.apart(pen, () => {
-    // Clipping is slow, and they're near the curtains only at the walls.
-    if rank.x.abs() > 540.0 { curtains.clip_to_stage(pen) }
+    // The one in front looks farthest from the middle, so it's the first to come to a curtain.
+    curtains.clip_if_near(pen, lens.on_floor(place_in(rank, rank_size - 1)), mouse_reach)
     for lane in 0..rank_size {
-      at = Spot { x: rank.x, z: (F64(lane) + 0.5) * lane_depth }
+      at = place_in(rank, lane)
       if from_z <= at.z < to_z {
         paint.at(pen, lens.on_floor(at), () => mouse(pen, pose_of(rank, lane, at, show)))
       }
