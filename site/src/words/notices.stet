@@ -5,19 +5,19 @@ import ../rules/sun
 
 pub data Notice { headline: Text, summary: Text, review: Text }
 
-table verdict(hoops_filled: Int) -> (Str, Str) {
+table write_up(hoops_filled: Int) -> (Str, Str) {
   0     => ("Good Night", "“A cat slept. We have no notes.” — The Pantry Post")
   1..=3 => ("A Fine Start", "“Flashes of genius, between naps.” — The Daily Crumb")
   4..=6 => ("Bravo!", "“We gasped. We wept. We sneezed.” — The Skirting Board Gazette")
   else  => ("A Triumph!", "“The greatest show on hearth.” — The Mousehole Times")
 }
 
-const gala_verdict = ("Immortal!", "“We laid down our brooms and wept.” — The Daily Squeak")
+const gala_write_up = ("Immortal!", "“We laid down our brooms and wept.” — The Daily Squeak")
 
 pub fn for_show(show: Show) -> Notice {
   filled = show.troupe.hoops_filled()
   is_season_won = show.day == :grand_gala and show.outcome() == :triumph
-  (headline, review) = if is_season_won { gala_verdict } else { verdict(filled) }
+  (headline, review) = if is_season_won { gala_write_up } else { write_up(filled) }
   feat = if show.outcome() == :triumph {
     "All 7 hoops filled by {sun.clock_text(show.time)}"
   } else {

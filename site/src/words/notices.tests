@@ -2,10 +2,10 @@ import ../rules/hoops { Hoop }
 import ../rules/playing { nap_at, pass_ticks, pass_until_over, play_gala }
 import ./alphabet
 
-test "every verdict can be set in type" {
-  for word in verdict(each(0..=7)).0.words() { expect alphabet.set(word) is not none }
+test "every write-up can be set in type" {
+  for word in write_up(each(0..=7)).0.words() { expect alphabet.set(word) is not none }
 
-  expect alphabet.set(gala_verdict.0) is not none
+  expect alphabet.set(gala_write_up.0) is not none
 }
 
 test "a nap that's taken after sunset isn't counted" {

@@ -3,13 +3,7 @@ import ../rules/cat { full_heat }
 import ../rules/hoops { Hoop }
 import ../rules/show { Show }
 import ../rules/sun
-
-// With fewer motes than this around her, a nap under a hoop is hardly worth taking.
-const thin_troupe = 12
-
-// Her mark is the disc within this of a ring's middle. From farther out, her column may carry
-// every mote past the hoop.
-const mark_leeway = 25.0
+import ../rules/verdict { Verdict }
 
 // What the claims mean by a good nap: she lay down with the ticket's figure.
 spec fn had_figure(hoop: Hoop, show: Show) -> Bool {
@@ -56,40 +50,26 @@ pub fn remark(show: Show) -> Text {
     none => {}
   }
 
+  if verdict.hoop_being_tried(show) is some(hoop) {
+    return wording(verdict.on_nap_under(hoop, show), hoop)
+  }
+
   match show.cat.posture() {
     :running => "A stampede! The troupe scatters."
     :strolling => "She strolls, and the troupe trails after her."
-    :settling | :napping => if hoops.above(show.cat.at) is some(hoop) {
-      under(hoop, show)
-    } else {
-      at_rest(show)
-    }
+    :settling | :napping => at_rest(show)
   }
 }
 
-pub fn is_cheering(hoop: Hoop, show: Show) -> Bool {
-  hoops.above(show.cat.at) == hoop and remark(show) == cheer(hoop)
-}
-
-fn under(hoop: Hoop, show: Show) -> Text {
-  if show.troupe.act(hoop).is_full() { return "Bravo! The {hoop.title} is full. Back to the sun!" }
-  if not hoop.is_in_reach_of(show.cat) { return too_cool(hoop) }
-  if show.troupe.loose.count(mote => mote.is_stirred_by(show.cat)) < thin_troupe {
-    return "Hardly an acrobat here! Stroll through some dust."
+fn wording(given: Verdict, hoop: Hoop) -> Text {
+  match given {
+    :hoop_full => "Bravo! The {hoop.title} is full. Back to the sun!"
+    :too_cool => "Too cool to reach the {hoop.title}. Go and bask."
+    :too_few_motes => "Hardly an acrobat here! Stroll through some dust."
+    :off_her_mark => "Off her mark! Try the middle of the ring."
+    :cheered => "Up they go, through the {hoop.title} hoop!"
   }
-
-  a_second_ago = show.ticks - sun.ticks_per_second
-  if show.troupe.act(hoop).arrivals.any(tick => tick > a_second_ago) { return cheer(hoop) }
-
-  heat = if show.cat.posture() == :settling { show.cat.heat } else { show.cat.heat_at_nap }
-  if not hoop.is_warm_enough(heat) { return too_cool(hoop) }
-  if show.cat.at.distance_to(hoop.ring_middle()) <= mark_leeway { return cheer(hoop) }
-  "Off her mark! Try the middle of the ring."
 }
-
-fn cheer(hoop: Hoop) -> Text { "Up they go, through the {hoop.title} hoop!" }
-
-fn too_cool(hoop: Hoop) -> Text { "Too cool to reach the {hoop.title}. Go and bask." }
 
 fn at_rest(show: Show) -> Text {
   if show.is_clouded() {
