@@ -60,7 +60,6 @@ fn is_in_column(cat: Cat, at: Point) -> Bool {
 pub fn wind(cat: Cat, at: Point, flair: Flair, seconds: F64) -> Point {
   // The updraft matches her heat, whatever she's doing, and air rises nowhere else.
   claim result.y == F64(if is_in_updraft(cat, at) { cat.heat / 4 } else { -(cat.heat / 12) })
-  claim if cat.heat == 0 { result.y <= 0.0 }
 
   breeze = match cat.posture() {
     :running => gust(cat, at.below(), flair)

@@ -23,6 +23,7 @@ pub type Show {
   pub readonly ticks: Int = 0,
 }
   // The page can change a show only by its methods, so these cover any order that's added later.
+  // She gains heat only where the sun is shining now.
   claim every method {
     if @cat.heat > old @cat.heat { sun.shines_on(@cat.at, @day, @time) }
   }
@@ -125,10 +126,7 @@ pub fn Show.tickle_cat(edit self) {
 }
 
 pub fn Show.advance(edit self) {
-  // The cat gains heat only where the sun is shining now.
-  claim if @cat.heat > old @cat.heat { sun.shines_on(@cat.at, @day, @time) }
-
-  // On every tick, a nap there warms her and the shade cools her, as far as her heat can go.
+  // On every tick, a nap in the sun warms her and the shade cools her, as far as her heat can go.
   claim if sun.shines_on(@cat.at, @day, @time) and @cat.posture() == :napping {
     @cat.heat > old @cat.heat or @cat.heat == full_heat
   }

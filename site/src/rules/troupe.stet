@@ -73,7 +73,7 @@ pub fn Troupe.census(self) -> Census {
   Census { fallen, aloft: @loose.size - fallen, seated: @acts.sum(act => act.seated()) }
 }
 
-// A mote as its own flight leaves it after this tick. Only the claims use this.
+// A mote as its own flight leaves it after this tick. Only the claims and tests use this.
 pub fn drifted(mote: Mote, cat: Cat, tick: Int) -> Mote {
   var next = copy mote
   next.drift(cat, F64(tick) * tick_seconds)
