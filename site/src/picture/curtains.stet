@@ -14,7 +14,7 @@ const opening = "M150 0C146 200 110 380 34 470C54 600 58 760 50 900H1550C1542 76
 const clear_half_width = 745.0
 
 // Makes what's drawn next pass behind the drapes. It stands at this pixel, and reaches this far to
-// either side at that pixel's scale. Clipping is slow, so a thing that's clear of them is spared it.
+// either side at that pixel's scale. Clipping is slow, so it's skipped unless that's near one.
 pub fn clip_if_near(pen: Pen, at: Pixel, reach: F64) {
   extent = (at.x - lens.width / 2.0).abs() + reach * at.scale
   if extent > clear_half_width { pen.clip(Path2D(opening)) }

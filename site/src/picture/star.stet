@@ -4,7 +4,9 @@ import math { pi, tau }
 import ../rules/cat { Cat }
 import ../rules/sun { Time }
 import ./lens { Pixel }
-import ./paint { Pen, blend, cream, disc, gold, ink, line, outlined, outlined_line, oval, scarlet, shape }
+import ./paint {
+  Pen, blend, cream, disc, gold, ink, line, outlined, outlined_line, oval, scarlet, shape,
+}
 
 const girth = 1.15
 const edge = 5.0
