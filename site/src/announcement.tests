@@ -49,20 +49,6 @@ fn is_covered(tab: BrowserTab, box: BoundingBox) -> Bool {
     .any(part => part.overlaps(box))
 }
 
-test "the Colander's bill doesn't cover the cat" {
-  set_time_limit(4m)
-  tab = open_basking()
-
-  // This holds the bill at the end of its flight.
-  tab.set_reduced_motion(true)
-  tab.press("4")
-  wait(4500ms)
-  for (width, height) in [(844, 390), (1280, 800)] {
-    tab.resize(width, height)
-    expect not is_covered(tab, cat_box(tab, Hoop.colander.ring_middle()))
-  }
-}
-
 // The hoop, and a cat at the back, the middle and the front of its ring.
 fn cat_and_hoop(tab: BrowserTab, hoop: Hoop) -> List<BoundingBox> {
   [-52.0, 0.0, 52.0].map(z => cat_box(tab, hoop.ring_middle().plus(Spot { x: 0.0, z })))

@@ -69,15 +69,6 @@ test "the number keys and B send her too, and Shift or a double click hurries he
   expect scene(tab) == "The cat is napping in the sun."
 }
 
-test "the programme fits small screens" {
-  set_time_limit(4m)
-  tab = open_basking()
-  for (width, height) in [(360, 740), (667, 375), (844, 390), (1024, 768), (1200, 700)] {
-    tab.resize(width, height)
-    expect not tab.overflows_horizontally(css("html, footer, .ticket"))
-  }
-}
-
 // The picture has half the height, and each line of the programme is whole, large enough to read,
 // and clear of the others.
 fn expect_room_for_both(tab: BrowserTab, width: Int, height: Int) {
@@ -106,7 +97,26 @@ test "on a small phone's side, the picture has half the height and all eight tic
   }
 }
 
-test "in any window on its side, the picture has half the height and the programme is whole" {
+// Only a window on its side has to leave the picture half the height.
+fn expect_fit_in_any_window(tab: BrowserTab) {
+  for (width, height) in supported_windows() {
+    if width > height {
+      expect_room_for_both(tab, width, height)
+    } else {
+      tab.resize(width, height)
+      expect not tab.overflows_horizontally(css("html, footer, .ticket"))
+    }
+  }
+}
+
+test "in any window the programme fits, with her warmth at its widest" {
+  set_time_limit(4m)
+  tab = open_basking()
+  expect tab.is_visible("Warmth 100%")
+  expect_fit_in_any_window(tab)
+}
+
+test "in any window the programme fits, with a long remark and a forecast" {
   set_time_limit(4m)
   tab = open_show(:grand_gala, frame_rate: 2, is_touch: each(true, false))
   tab.press("1")
@@ -115,9 +125,7 @@ test "in any window on its side, the picture has half the height and the program
   // These are among the longest of their kinds.
   expect tab.texts(css(".remark, .forecast"))
     == ["Too cool to reach the Chair-Back. Go and bask.", "Cloud at 10:00 am"]
-  for (width, height) in supported_windows() {
-    if width > height { expect_room_for_both(tab, width, height) }
-  }
+  expect_fit_in_any_window(tab)
 }
 
 test "a nap with too little warmth gets a dark ticket, a too-cool bill and no cheer" {

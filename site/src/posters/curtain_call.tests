@@ -2,7 +2,7 @@ import test_tabs { BoundingBox, BrowserTab, css, wait }
 import ../helpers { Twins, box_around, open_show, scene, tap_at }
 import ../picture/lens
 import ../rules/hoops { Hoop }
-import ../windows { expect_poster_to_fit, is_inside, resize, supported_windows }
+import ../windows { common_windows, expect_poster_inside, is_inside, resize, supported_windows }
 
 with test_tabs
 
@@ -51,9 +51,7 @@ test "a lost day's curtain call shows all seven hoops too" {
 }
 
 fn expect_whole_finale(tab: BrowserTab) {
-  for (width, height) in [
-    (320, 568), (390, 800), (768, 1024), (844, 390), (900, 900), (1280, 800),
-  ] {
+  for (width, height) in common_windows {
     window = resize(tab, width, height)
     expect whole_chandeliers(tab) == 7
     for part in tab.bounding_boxes(css(".proscenium, .curtain-call, .curtain-call > *, button")) {
@@ -91,5 +89,7 @@ test "the curtain call fits any touch screen" {
 
   wait(4s)
   expect twins.tab.count(css(".curtain-call :is(p, button)")) == 8
-  expect_poster_to_fit(twins.tab, supported_windows())
+  for (width, height) in supported_windows() {
+    expect_poster_inside(twins.tab, resize(twins.tab, width, height))
+  }
 }

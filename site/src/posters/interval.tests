@@ -3,7 +3,7 @@ import ../helpers { Twins, chosen_day, open_basking, open_playbill, open_show, s
 import ../rules/season { Day }
 import ../rules/show { Show }
 import ../rules/sun
-import ../windows { is_inside, resize, shrink, supported_windows }
+import ../windows { expect_poster_inside, is_inside, resize, shrink, supported_windows }
 
 with test_tabs
 
@@ -246,12 +246,7 @@ fn open_interval(day: Day, is_touch: Bool) -> BrowserTab {
 // The heading, the day's name and three finger-sized buttons are in sight, and so is the box that
 // holds the directions.
 fn expect_frame_in_sight(tab: BrowserTab, window: BoundingBox) {
-  poster = tab.bounding_box(css("dialog"))
-  expect is_inside(poster, window)
-  for part in tab.bounding_boxes(css("dialog :is(svg, p, dl, button)")) {
-    expect is_inside(part, poster)
-  }
-
+  expect_poster_inside(tab, window)
   buttons = tab.bounding_boxes(css("dialog button"))
   expect buttons.size == 3 and buttons.all(button => min(button.width, button.height) >= 44.0)
 }
@@ -282,26 +277,15 @@ test "on a small phone, the Gala's heading and buttons stay in sight as its dire
   }
 }
 
-// The Gala has the most directions.
+// The Gala has the most directions, and Opening Day the fewest.
 test "in any window the heading and buttons are in sight, and only a small one has to scroll" {
   set_time_limit(4m)
-  tab = open_interval(:grand_gala, each(true, false))
+  (day, is_touch) = each((Day.grand_gala, true), (Day.grand_gala, false), (Day.opening_day, false))
+  tab = open_interval(day, is_touch)
   for (width, height) in supported_windows() {
     expect_frame_in_sight(tab, resize(tab, width, height))
     if (width >= 390 and height >= 800) or (width >= 844 and height >= 390) {
       expect_no_scrolling(tab)
     }
-  }
-}
-
-test "the interval's poster shows whole, on a phone too" {
-  set_time_limit(4m)
-  tab = open_show(each(Day.opening_day, Day.grand_gala))
-  tab.press("p")
-  for (width, height) in [(844, 390), (390, 800), (667, 375), (1280, 800)] {
-    window = resize(tab, width, height)
-    poster = tab.bounding_box(css("dialog"))
-    expect is_inside(poster, window)
-    for part in tab.bounding_boxes(css("dialog > *")) { expect is_inside(part, poster) }
   }
 }

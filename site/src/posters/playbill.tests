@@ -1,6 +1,6 @@
 import test_tabs { becomes_true, css, open_blank_tab, open_tab, role, wait }
 import ../helpers { chosen_day, open_days, open_playbill, scene }
-import ../windows { expect_poster_to_fit, shrink, supported_windows }
+import ../windows { expect_poster_inside, resize, shrink, supported_windows }
 
 with test_tabs
 
@@ -38,13 +38,10 @@ test "records that can't be read give a new season, whose rehearsal starts over 
   }
 }
 
-test "the playbill fits the window" {
+test "the playbill fits any window" {
   set_time_limit(4m)
-  windows = [(360, 640), (667, 375), (768, 1024), (1024, 768), (1920, 900)]
-  expect_poster_to_fit(open_tab("/"), windows)
-}
-
-test "the playbill fits any touch screen" {
-  set_time_limit(4m)
-  expect_poster_to_fit(open_playbill(is_touch: true), supported_windows())
+  tab = open_playbill(is_touch: each(true, false))
+  for (width, height) in supported_windows() {
+    expect_poster_inside(tab, resize(tab, width, height))
+  }
 }
